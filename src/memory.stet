@@ -1,0 +1,71 @@
+// The machine's memory: named arrays of words, with unmapped addresses between them.
+//
+// An address counts words. Its high bits choose an array and its low bits a cell, so a lookup takes
+// constant time, and a program that runs off the end of one array faults before it reaches another.
+
+import ./word { Fault }
+
+const cell_bits = 40
+const array_spacing = 1 << cell_bits
+
+pub type Access = writable | read_only
+
+// How a report shows an array's words. The processor ignores it.
+pub type Format = ints | floats
+
+pub data Array { name: Text, format: Format, access: Access, cells: List<Int> }
+
+pub type Memory { pub readonly arrays: List<Array> }
+
+pub data NameTaken { name: Text }
+
+pub NameTaken is Shown {
+  fn text(self) -> Text { "there's already an array named {@name}" }
+}
+
+pub fn Memory.new() -> Memory { Memory { arrays: [] } }
+
+// Adds an array, and returns the address of its first cell.
+pub fn Memory.add_ints(edit self, name: Str, values: [Int], access: Access = :writable) -> Int
+    fails NameTaken {
+  @add(Array { name, format: :ints, access, cells: copy values })
+}
+
+// Adds an array, and returns the address of its first cell.
+pub fn Memory.add_floats(edit self, name: Str, values: [F64], access: Access = :writable) -> Int
+    fails NameTaken {
+  @add(Array { name, format: :floats, access, cells: values.map(word.from_float) })
+}
+
+fn Memory.add(edit self, take array: Array) -> Int {
+  if @named(array.name) is not none { fail NameTaken { name: array.name } }
+  @arrays.push(array)
+  @arrays.size * array_spacing
+}
+
+fn Memory.named(self, name: Str) -> read Array? { @arrays.first_where(array => array.name == name) }
+
+// These two return an array's cells, or none if no array has the name.
+pub fn Memory.ints(self, name: Str) -> List<Int>? { (try @named(name)).cells }
+pub fn Memory.floats(self, name: Str) -> List<F64>? { (try @named(name)).cells.map(word.to_float) }
+
+// No array starts at 0, so a base register that was never set leads to a fault.
+fn array_index(address: Int) -> Int { (address >> cell_bits) - 1 }
+
+fn cell_index(address: Int) -> Size { address & (array_spacing - 1) }
+
+// Returns the word at an address, or none if the address is unmapped.
+pub inline fn Memory.get(self, address: Int) -> Int? {
+  (try @arrays.get(array_index(address))).cells.get(cell_index(address))
+}
+
+// Returns the fault that a store to an address would cause, if any.
+internal inline fn Memory.store_fault(self, address: Int) -> Fault? {
+  if @get(address) is none { return :unmapped(address) }
+  if @arrays[array_index(address)].access is :read_only { :read_only(address) } else { none }
+}
+
+internal fn Memory.store(edit self, address: Int, value: Int) fails Fault {
+  if @store_fault(address) is some(fault) { fail fault }
+  @arrays[array_index(address)].cells[cell_index(address)] = value
+}

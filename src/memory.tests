@@ -1,0 +1,31 @@
+test "an array's cells are at consecutive addresses, with nothing on either side" {
+  var memory = Memory.new()
+  first = memory.add_ints("first", [10, 11])
+  empty = memory.add_ints("empty", [])
+  last = memory.add_floats("last", [0.5])
+
+  expect memory.get(first) == 10 and memory.get(first + 1) == 11
+  expect memory.get(last) == word.from_float(0.5)
+
+  outside = each(0, -1, first - 1, first + 2, empty, last + 1, Int.min_value(), Int.max_value())
+  expect memory.get(outside) is none
+  expect memory.store_fault(outside) == :unmapped(outside)
+}
+
+test "a store changes one cell, unless it's read-only or unmapped" {
+  var memory = Memory.new()
+  open = memory.add_ints("open", [1, 2, 3])
+  locked = memory.add_floats("locked", [4.0], :read_only)
+
+  memory.store(open + 1, 9)
+  expect memory.store(locked, 9) fails :read_only(_)
+  expect memory.store(open + 3, 9) fails :unmapped(_)
+  expect memory.ints("open") == [1, 9, 3] and memory.floats("locked") == [4.0]
+}
+
+test "a name belongs to one array" {
+  var memory = Memory.new()
+  _ = memory.add_ints("rain", [1])
+  expect memory.add_floats("rain", [2.0]) fails NameTaken { name: "rain" }
+  expect memory.ints("rain") == [1] and memory.ints("snow") is none
+}
