@@ -3,8 +3,19 @@
 
 pub module
 
+import ./src/builder
+import ./src/isa
 import ./src/memory
 import ./src/word
+
+pub type Builder = builder.Builder
+pub type Label = builder.Label
+pub type UnplacedLabel = builder.UnplacedLabel
+
+pub type Program = isa.Program
+pub type Instruction = isa.Instruction
+pub type RegisterNumber = isa.RegisterNumber
+pub type Scalar = isa.Scalar
 
 pub type BinaryOp = word.BinaryOp
 pub type UnaryOp = word.UnaryOp
@@ -16,6 +27,9 @@ pub type Array = memory.Array
 pub type Access = memory.Access
 pub type Format = memory.Format
 pub type NameTaken = memory.NameTaken
+
+// Names a scalar register, as in x(0).
+pub fn x(number: RegisterNumber) -> Scalar { Scalar { number } }
 
 // Registers hold 64-bit words. These two convert a float to and from the word with its bits.
 pub fn word_from_float(number: F64) -> Int { word.from_float(number) }

@@ -1,0 +1,83 @@
+// Builds a program by calls. Each call adds an instruction, and names its destination first.
+
+import ./isa { Instruction, Program, Scalar }
+import ./word { BinaryOp, Condition, UnaryOp }
+
+// A place that a branch can go to. Use it only with the Builder that made it.
+pub type Label { number: Size }
+
+// Until `finish`, a branch's target is the number of its label.
+pub type Builder { instructions: List<Instruction>, label_positions: List<Size?> }
+
+// Labels are numbered from 0, in the order that they were made.
+pub data UnplacedLabel { number: Size }
+
+pub UnplacedLabel is Shown {
+  fn text(self) -> Text { "a branch goes to label {@number}, which was never placed" }
+}
+
+pub fn Builder.new() -> Builder { Builder { instructions: [], label_positions: [] } }
+
+pub fn Builder.finish(self) -> Program fails UnplacedLabel {
+  linked = @instructions.map(instruction => @link(instruction))
+  Program.from_instructions(linked) else panic("a label is placed inside its program")
+}
+
+fn Builder.link(self, instruction: Instruction) -> Instruction {
+  :branch(condition, a, b, number) = instruction else return instruction
+  :branch(condition, a, b, @label_positions[number] else fail UnplacedLabel { number })
+}
+
+// Makes a label, which branches can use before or after it's placed.
+pub fn Builder.label(edit self) -> Label {
+  @label_positions.push(none)
+  Label { number: @label_positions.size - 1 }
+}
+
+// Puts a label before the next instruction. A label can be placed only once.
+pub fn Builder.place(edit self, label: Label) {
+  require not @is_placed(label)
+
+  @label_positions[label.number] = @instructions.size
+}
+
+pub fn Builder.is_placed(self, label: Label) -> Bool { @label_positions[label.number] is not none }
+
+// Goes to a label if the condition holds of `a` and `b`.
+pub fn Builder.branch(edit self, condition: Condition, a: Scalar, b: Scalar, to: Label) {
+  @instructions.push(:branch(condition, a, b, to.number))
+}
+
+// Goes to a label, by a branch that's always taken.
+pub fn Builder.jump(edit self, to: Label) {
+  @branch(:equal, Scalar { number: 0 }, Scalar { number: 0 }, to)
+}
+
+pub fn Builder.set(edit self, to: Scalar, value: Int) { @instructions.push(:set(to, value)) }
+
+pub fn Builder.set_float(edit self, to: Scalar, value: F64) { @set(to, word.from_float(value)) }
+
+// to = a op b
+pub fn Builder.scalar(edit self, op: BinaryOp, to: Scalar, a: Scalar, b: Scalar) {
+  @instructions.push(:scalar(op, to, a, b))
+}
+
+// to = a op b, where b is part of the instruction.
+pub fn Builder.scalar_constant(edit self, op: BinaryOp, to: Scalar, a: Scalar, b: Int) {
+  @instructions.push(:scalar_constant(op, to, a, b))
+}
+
+// to = op a
+pub fn Builder.scalar_unary(edit self, op: UnaryOp, to: Scalar, a: Scalar) {
+  @instructions.push(:scalar_unary(op, to, a))
+}
+
+// Loads the word at base + offset.
+pub fn Builder.load_scalar(edit self, to: Scalar, base: Scalar, offset: Int = 0) {
+  @instructions.push(:load_scalar(to, base, offset))
+}
+
+// Stores a word at base + offset.
+pub fn Builder.store_scalar(edit self, from: Scalar, base: Scalar, offset: Int = 0) {
+  @instructions.push(:store_scalar(from, base, offset))
+}

@@ -1,0 +1,30 @@
+// The instruction set. Builder has a call for each instruction, whose comment says what it does.
+
+import ./word { BinaryOp, Condition, UnaryOp }
+
+// There are this many registers of each kind.
+pub const register_count = 32
+
+pub type RegisterNumber = u8 where it < register_count
+
+// A register that holds one word.
+pub data Scalar { number: RegisterNumber }
+
+pub type Instruction =
+  | set(to: Scalar, value: Int)
+  | scalar(op: BinaryOp, to: Scalar, a: Scalar, b: Scalar)
+  | scalar_constant(op: BinaryOp, to: Scalar, a: Scalar, b: Int)
+  | scalar_unary(op: UnaryOp, to: Scalar, a: Scalar)
+  | load_scalar(to: Scalar, base: Scalar, offset: Int)
+  | store_scalar(from: Scalar, base: Scalar, offset: Int)
+  | branch(condition: Condition, a: Scalar, b: Scalar, target: Size)
+
+// A program halts when it runs past its last instruction, or branches to there.
+pub type Program { pub readonly instructions: List<Instruction> }
+
+// Returns none if a branch leads outside the program.
+pub fn Program.from_instructions(take instructions: List<Instruction>) -> Program? {
+  end = instructions.size
+  if instructions.any(each => each is :branch(_, _, _, target) and target > end) { return none }
+  Program { instructions }
+}
