@@ -5,6 +5,7 @@ pub module
 
 import ./src/builder
 import ./src/isa
+import ./src/machine
 import ./src/memory
 import ./src/word
 
@@ -27,6 +28,11 @@ pub type Array = memory.Array
 pub type Access = memory.Access
 pub type Format = memory.Format
 pub type NameTaken = memory.NameTaken
+
+pub type Machine = machine.Machine
+pub type Job = machine.Job
+pub type Ending = machine.Ending
+pub type Trap = machine.Trap
 
 // Names a scalar register, as in x(0).
 pub fn x(number: RegisterNumber) -> Scalar { Scalar { number } }

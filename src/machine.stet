@@ -1,0 +1,43 @@
+// Runs a program on one model of the processor.
+
+import ./core { Core }
+import ./isa { Program, Scalar }
+import ./memory { Memory }
+import ./word { Fault }
+
+// A program and its input. Each argument sets a register, and the other registers start at 0.
+pub data Job { program: Program, memory: Memory, arguments: List<(Scalar, Int)> = [] }
+
+// `at` is the position of the instruction that faulted, counting from 0.
+pub data Trap { at: Size, fault: Fault }
+
+pub type Ending = halted | trapped(Trap) | out_of_steps
+
+pub type Machine { program: Program, core: Core, next: Size = 0 }
+
+pub const no_step_limit = Int.max_value()
+
+pub fn Machine.new(take job: Job) -> Machine {
+  var start = Core.new(job.memory)
+  for (register, value) in job.arguments { start.scalars[register.number] = value }
+  Machine { program: job.program, core: start }
+}
+
+// Runs until the program halts or traps, or `max_steps` more instructions have been carried out.
+// Another call goes on from there, so `run(1)` takes a single step, and a trap happens again.
+pub fn Machine.run(edit self, max_steps: Int = no_step_limit) -> Ending {
+  require max_steps >= 0
+
+  for _ in 0..max_steps {
+    at = @next
+    instruction = @program.instructions.get(at) else break
+    target = @core.execute(instruction) catch fault { return :trapped(Trap { at, fault }) }
+    @next = target else (at + 1)
+  }
+
+  if @next == @program.instructions.size { :halted } else { :out_of_steps }
+}
+
+pub fn Machine.memory(self) -> read Memory { @core.memory }
+
+pub fn Machine.scalar(self, register: Scalar) -> Int { @core.scalars[register.number] }

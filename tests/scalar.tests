@@ -1,0 +1,48 @@
+import anywidth { Builder, Job, Machine, Memory, Trap, x }
+
+// Adds up the numbers from 1 to x0, into x1, in three steps for each.
+fn triangle(n: Int) -> Machine {
+  var code = Builder.new()
+  top = code.label()
+  code.place(top)
+  code.scalar(:add, x(1), x(1), x(0))
+  code.scalar_constant(:subtract, x(0), x(0), 1)
+  code.branch(:greater, x(0), x(2), top)
+  Machine.new(Job { program: code.finish(), memory: Memory.new(), arguments: [(x(0), n)] })
+}
+
+test "a loop runs to its end" {
+  var machine = triangle(100)
+  expect machine.run() == :halted
+  expect machine.scalar(x(1)) == 5050
+}
+
+test "a run that's out of steps can go on, and halts on its last step" {
+  var machine = triangle(4)
+  expect machine.run(0) == :out_of_steps
+  expect machine.run(11) == :out_of_steps
+  expect machine.run(1) == :halted
+  expect machine.scalar(x(1)) == 10
+}
+
+test "an empty program halts at once" {
+  var machine = Machine.new(Job { program: Builder.new().finish(), memory: Memory.new() })
+  expect machine.run(0) == :halted
+}
+
+test "a trap names its instruction, and keeps the work that came before it" {
+  var memory = Memory.new(), code = Builder.new()
+  cells = memory.add_floats("cells", [0.0, 9.0])
+  code.load_scalar(x(1), x(0), 1)
+  code.scalar_unary(:sqrt_float, x(1), x(1))
+  code.store_scalar(x(1), x(0))
+  code.load_scalar(x(1), x(0), 2)
+
+  var machine = Machine.new(Job { program: code.finish(), memory, arguments: [(x(0), cells)] })
+  for _ in 0..2 {
+    expect machine.run() == :trapped(Trap { at: 3, fault: :unmapped(cells + 2) })
+  }
+
+  expect machine.memory().floats("cells") == [3.0, 9.0]
+  expect anywidth.float_from_word(machine.scalar(x(1))) == 3.0
+}
