@@ -5,6 +5,7 @@ pub module
 
 import ./src/builder
 import ./src/isa
+import ./src/lane_set
 import ./src/machine
 import ./src/memory
 import ./src/word
@@ -17,7 +18,10 @@ pub type Program = isa.Program
 pub type Instruction = isa.Instruction
 pub type RegisterNumber = isa.RegisterNumber
 pub type Scalar = isa.Scalar
+pub type Mask = isa.Mask
+pub type Lanes = isa.Lanes
 
+pub type MaskOp = lane_set.MaskOp
 pub type BinaryOp = word.BinaryOp
 pub type UnaryOp = word.UnaryOp
 pub type Condition = word.Condition
@@ -34,8 +38,9 @@ pub type Job = machine.Job
 pub type Ending = machine.Ending
 pub type Trap = machine.Trap
 
-// Names a scalar register, as in x(0).
+// These name the registers, as in x(0) or m(31).
 pub fn x(number: RegisterNumber) -> Scalar { Scalar { number } }
+pub fn m(number: RegisterNumber) -> Mask { Mask { number } }
 
 // Registers hold 64-bit words. These two convert a float to and from the word with its bits.
 pub fn word_from_float(number: F64) -> Int { word.from_float(number) }

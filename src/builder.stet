@@ -1,6 +1,7 @@
 // Builds a program by calls. Each call adds an instruction, and names its destination first.
 
-import ./isa { Instruction, Program, Scalar }
+import ./isa { Instruction, Mask, Program, Scalar }
+import ./lane_set { MaskOp }
 import ./word { BinaryOp, Condition, UnaryOp }
 
 // A place that a branch can go to. Use it only with the Builder that made it.
@@ -80,4 +81,25 @@ pub fn Builder.load_scalar(edit self, to: Scalar, base: Scalar, offset: Int = 0)
 // Stores a word at base + offset.
 pub fn Builder.store_scalar(edit self, from: Scalar, base: Scalar, offset: Int = 0) {
   @instructions.push(:store_scalar(from, base, offset))
+}
+
+// Asks how many of `wanted` elements fit in a vector. The answer is 0 if `wanted` is negative.
+pub fn Builder.fit(edit self, to: Scalar, wanted: Scalar) { @instructions.push(:fit(to, wanted)) }
+
+// Makes a lane active if its number is less than `count`, and masks it off otherwise.
+pub fn Builder.mask_first(edit self, to: Mask, count: Scalar) {
+  @instructions.push(:mask_first(to, count))
+}
+
+pub fn Builder.mask_all(edit self, to: Mask) { @instructions.push(:mask_all(to)) }
+
+// to = a op b
+pub fn Builder.combine_masks(edit self, op: MaskOp, to: Mask, a: Mask, b: Mask) {
+  @instructions.push(:combine_masks(op, to, a, b))
+}
+
+pub fn Builder.copy_mask(edit self, to: Mask, from: Mask) { @combine_masks(:both, to, from, from) }
+
+pub fn Builder.count_active(edit self, to: Scalar, mask: Mask) {
+  @instructions.push(:count_active(to, mask))
 }

@@ -1,12 +1,29 @@
 // The registers and memory of a running machine, and what each instruction does to them.
 
-import ./isa { Instruction, register_count }
+import ./isa { Instruction, Lanes, Scalar, register_count }
+import ./lane_set { LaneSet }
 import ./memory { Memory }
 import ./word { Fault }
 
-pub type Core { pub scalars: [Int; register_count], pub memory: Memory }
+pub type Core {
+  pub readonly lanes: Lanes,
+  pub scalars: [Int; register_count],
+  pub readonly masks: List<LaneSet>,
+  pub memory: Memory,
 
-pub fn Core.new(take start: Memory) -> Core { Core { scalars: [0; register_count], memory: start } }
+  // A result is made here and then moved to its register, which may also be one of the operands.
+  spare_mask: LaneSet,
+}
+
+pub fn Core.new(lanes: Lanes, take start: Memory) -> Core {
+  Core {
+    lanes,
+    scalars: [0; register_count],
+    masks: List.filled(register_count, LaneSet.empty(lanes)),
+    memory: start,
+    spare_mask: LaneSet.empty(lanes),
+  }
+}
 
 // Carries out an instruction, and returns its target if it's a branch that's taken.
 pub fn Core.execute(edit self, instruction: Instruction) -> Size? fails Fault {
@@ -25,7 +42,17 @@ pub fn Core.execute(edit self, instruction: Instruction) -> Size? fails Fault {
     :branch(condition, a, b, target) => {
       if condition.holds(@scalars[a.number], @scalars[b.number]) { return target }
     }
+    :fit(to, wanted) => @scalars[to.number] = @fit(wanted)
+    :mask_first(to, count) => @masks[to.number].set_first(@fit(count))
+    :mask_all(to) => @masks[to.number].set_first(@lanes)
+    :combine_masks(op, to, a, b) => {
+      @spare_mask.set_combined(op, @masks[a.number].is_active, @masks[b.number].is_active)
+      swap(edit @spare_mask, edit @masks[to.number])
+    }
+    :count_active(to, mask) => @scalars[to.number] = @masks[mask.number].count
   }
 
   none
 }
+
+fn Core.fit(self, wanted: Scalar) -> Size { @scalars[wanted.number].clamp(0, @lanes) }

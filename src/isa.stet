@@ -1,5 +1,6 @@
 // The instruction set. Builder has a call for each instruction, whose comment says what it does.
 
+import ./lane_set { MaskOp }
 import ./word { BinaryOp, Condition, UnaryOp }
 
 // There are this many registers of each kind.
@@ -10,6 +11,12 @@ pub type RegisterNumber = u8 where it < register_count
 // A register that holds one word.
 pub data Scalar { number: RegisterNumber }
 
+// A register that says which lanes are active.
+pub data Mask { number: RegisterNumber }
+
+// The length of a machine's vector registers. It needn't be a power of two.
+pub type Lanes = Size where it >= 1
+
 pub type Instruction =
   | set(to: Scalar, value: Int)
   | scalar(op: BinaryOp, to: Scalar, a: Scalar, b: Scalar)
@@ -18,6 +25,11 @@ pub type Instruction =
   | load_scalar(to: Scalar, base: Scalar, offset: Int)
   | store_scalar(from: Scalar, base: Scalar, offset: Int)
   | branch(condition: Condition, a: Scalar, b: Scalar, target: Size)
+  | fit(to: Scalar, wanted: Scalar)
+  | mask_first(to: Mask, count: Scalar)
+  | mask_all(to: Mask)
+  | combine_masks(op: MaskOp, to: Mask, a: Mask, b: Mask)
+  | count_active(to: Scalar, mask: Mask)
 
 // A program halts when it runs past its last instruction, or branches to there.
 pub type Program { pub readonly instructions: List<Instruction> }

@@ -1,7 +1,7 @@
 // Runs a program on one model of the processor.
 
 import ./core { Core }
-import ./isa { Program, Scalar }
+import ./isa { Lanes, Mask, Program, Scalar }
 import ./memory { Memory }
 import ./word { Fault }
 
@@ -17,8 +17,8 @@ pub type Machine { program: Program, core: Core, next: Size = 0 }
 
 pub const no_step_limit = Int.max_value()
 
-pub fn Machine.new(take job: Job) -> Machine {
-  var start = Core.new(job.memory)
+pub fn Machine.new(take job: Job, lanes: Lanes) -> Machine {
+  var start = Core.new(lanes, job.memory)
   for (register, value) in job.arguments { start.scalars[register.number] = value }
   Machine { program: job.program, core: start }
 }
@@ -41,3 +41,5 @@ pub fn Machine.run(edit self, max_steps: Int = no_step_limit) -> Ending {
 pub fn Machine.memory(self) -> read Memory { @core.memory }
 
 pub fn Machine.scalar(self, register: Scalar) -> Int { @core.scalars[register.number] }
+
+pub fn Machine.mask(self, register: Mask) -> [Bool] { @core.masks[register.number].is_active }

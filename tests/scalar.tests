@@ -8,7 +8,7 @@ fn triangle(n: Int) -> Machine {
   code.scalar(:add, x(1), x(1), x(0))
   code.scalar_constant(:subtract, x(0), x(0), 1)
   code.branch(:greater, x(0), x(2), top)
-  Machine.new(Job { program: code.finish(), memory: Memory.new(), arguments: [(x(0), n)] })
+  Machine.new(Job { program: code.finish(), memory: Memory.new(), arguments: [(x(0), n)] }, 1)
 }
 
 test "a loop runs to its end" {
@@ -26,7 +26,7 @@ test "a run that's out of steps can go on, and halts on its last step" {
 }
 
 test "an empty program halts at once" {
-  var machine = Machine.new(Job { program: Builder.new().finish(), memory: Memory.new() })
+  var machine = Machine.new(Job { program: Builder.new().finish(), memory: Memory.new() }, 1)
   expect machine.run(0) == :halted
 }
 
@@ -38,7 +38,7 @@ test "a trap names its instruction, and keeps the work that came before it" {
   code.store_scalar(x(1), x(0))
   code.load_scalar(x(1), x(0), 2)
 
-  var machine = Machine.new(Job { program: code.finish(), memory, arguments: [(x(0), cells)] })
+  var machine = Machine.new(Job { program: code.finish(), memory, arguments: [(x(0), cells)] }, 1)
   for _ in 0..2 {
     expect machine.run() == :trapped(Trap { at: 3, fault: :unmapped(cells + 2) })
   }

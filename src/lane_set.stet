@@ -1,0 +1,69 @@
+// What a mask register holds: the lanes that are active. The others are "masked off".
+
+// `count` is the number of active lanes, and none is at `end` or beyond. Keeping them lets an
+// instruction skip the idle tail of a long register, and spot the usual mask without reading it.
+pub type LaneSet {
+  pub readonly is_active: List<Bool>,
+  pub readonly count: Size,
+  pub readonly end: Size,
+}
+
+pub type MaskOp = both | either | only_first
+
+pub fn LaneSet.empty(lanes: Size) -> LaneSet {
+  LaneSet { is_active: List.filled(lanes, false), count: 0, end: 0 }
+}
+
+// True if every lane before `end` is active.
+pub fn LaneSet.is_dense(self) -> Bool { @count == @end }
+
+// Returns the first active lane that passes a test.
+pub inline fn LaneSet.find(self, passes: fn(Size) -> Bool) -> Size? {
+  for lane in 0..@end {
+    if @is_active[lane] and passes(lane) { return lane }
+  }
+
+  none
+}
+
+// Makes exactly the first `count` lanes active.
+pub fn LaneSet.set_first(edit self, count: Size) {
+  require count <= @is_active.size
+
+  if @is_dense() and @count == count { return }
+  @is_active[..count].fill(true)
+  @is_active[count..max(count, @end)].fill(false)
+  (@count, @end) = (count, count)
+}
+
+// Masks off a lane and all that come after it.
+pub fn LaneSet.cut_at(edit self, lane: Size) {
+  require lane <= @end
+
+  @is_active[lane..@end].fill(false)
+  (@count, @end) = measure(@is_active[..lane])
+}
+
+// Masks off each active lane that fails a test.
+pub inline fn LaneSet.retain(edit self, passes: fn(Size) -> Bool) {
+  for lane in 0..@end { @is_active[lane] = @is_active[lane] and passes(lane) }
+  (@count, @end) = measure(@is_active[..@end])
+}
+
+pub simd fn LaneSet.set_combined(edit self, op: MaskOp, a: [Bool], b: [Bool]) {
+  require a.size == @is_active.size, b.size == @is_active.size
+
+  match op {
+    :both => for lane in 0..a.size { @is_active[lane] = a[lane] & b[lane] }
+    :either => for lane in 0..a.size { @is_active[lane] = a[lane] | b[lane] }
+    :only_first => for lane in 0..a.size { @is_active[lane] = a[lane] & (not b[lane]) }
+  }
+
+  (@count, @end) = measure(@is_active)
+}
+
+// Returns the number of active lanes, and the position after the last of them.
+simd fn measure(is_active: [Bool]) -> (Size, Size) {
+  last = is_active.find_last(true) else return (0, 0)
+  (is_active.count(active => active), last + 1)
+}

@@ -1,0 +1,17 @@
+import anywidth { Builder, Job, Machine, Memory, m, x }
+
+test "a program asks how many elements fit, and masks off the leftovers" {
+  (wanted, fitting) = each((Int.min_value(), 0), (0, 0), (3, 3), (4, 4), (Int.max_value(), 4))
+  var code = Builder.new()
+  code.set(x(0), wanted)
+  code.fit(x(1), x(0))
+  code.mask_first(m(0), x(0))
+  code.mask_all(m(1))
+  code.combine_masks(:only_first, m(1), m(1), m(0))
+  code.count_active(x(2), m(1))
+
+  var machine = Machine.new(Job { program: code.finish(), memory: Memory.new() }, 4)
+  expect machine.run() == :halted
+  expect machine.scalar(x(1)) == fitting and machine.scalar(x(2)) == 4 - fitting
+  expect machine.mask(m(0)) == List.filled_by(4, lane => lane < fitting)
+}
