@@ -16,8 +16,10 @@ pub type UnplacedLabel = builder.UnplacedLabel
 
 pub type Program = isa.Program
 pub type Instruction = isa.Instruction
+pub type LaneOp = isa.LaneOp
 pub type RegisterNumber = isa.RegisterNumber
 pub type Scalar = isa.Scalar
+pub type Vector = isa.Vector
 pub type Mask = isa.Mask
 pub type Lanes = isa.Lanes
 
@@ -40,6 +42,7 @@ pub type Trap = machine.Trap
 
 // These name the registers, as in x(0) or m(31).
 pub fn x(number: RegisterNumber) -> Scalar { Scalar { number } }
+pub fn v(number: RegisterNumber) -> Vector { Vector { number } }
 pub fn m(number: RegisterNumber) -> Mask { Mask { number } }
 
 // Registers hold 64-bit words. These two convert a float to and from the word with its bits.

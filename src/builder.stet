@@ -1,6 +1,7 @@
 // Builds a program by calls. Each call adds an instruction, and names its destination first.
+// A vector instruction names its mask last, and leaves the masked-off lanes as they were.
 
-import ./isa { Instruction, Mask, Program, Scalar }
+import ./isa { Instruction, Mask, Program, Scalar, Vector }
 import ./lane_set { MaskOp }
 import ./word { BinaryOp, Condition, UnaryOp }
 
@@ -102,4 +103,40 @@ pub fn Builder.copy_mask(edit self, to: Mask, from: Mask) { @combine_masks(:both
 
 pub fn Builder.count_active(edit self, to: Scalar, mask: Mask) {
   @instructions.push(:count_active(to, mask))
+}
+
+// Copies a scalar to each active lane.
+pub fn Builder.broadcast(edit self, to: Vector, from: Scalar, mask: Mask) {
+  @instructions.push(:masked(:broadcast(to, from), mask))
+}
+
+// Sets each active lane to `start` plus the lane's number.
+pub fn Builder.sequence(edit self, to: Vector, start: Scalar, mask: Mask) {
+  @instructions.push(:masked(:sequence(to, start), mask))
+}
+
+// to = a op b, in each active lane.
+pub fn Builder.vector(edit self, op: BinaryOp, to: Vector, a: Vector, b: Vector, mask: Mask) {
+  @instructions.push(:masked(:binary(op, to, a, b), mask))
+}
+
+// to = op a, in each active lane.
+pub fn Builder.vector_unary(edit self, op: UnaryOp, to: Vector, a: Vector, mask: Mask) {
+  @instructions.push(:masked(:unary(op, to, a), mask))
+}
+
+// total = total op lane, for each active lane in order. So a loop that reduces each strip gives a
+// scalar loop's answer at every length, even for floats.
+pub fn Builder.reduce(edit self, op: BinaryOp, total: Scalar, from: Vector, mask: Mask) {
+  @instructions.push(:masked(:reduce(op, total, from), mask))
+}
+
+// Masks off each active lane where the condition doesn't hold of `a` and `b`.
+pub fn Builder.keep_where(edit self, condition: Condition, a: Vector, b: Vector, mask: Mask) {
+  @instructions.push(:masked(:keep_where(condition, a, b), mask))
+}
+
+// Masks off the first active lane where the condition doesn't hold, and every lane after it.
+pub fn Builder.keep_while(edit self, condition: Condition, a: Vector, b: Vector, mask: Mask) {
+  @instructions.push(:masked(:keep_while(condition, a, b), mask))
 }

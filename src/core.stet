@@ -1,17 +1,21 @@
 // The registers and memory of a running machine, and what each instruction does to them.
 
-import ./isa { Instruction, Lanes, Scalar, register_count }
+import ./isa { Instruction, LaneOp, Lanes, Mask, Scalar, register_count }
 import ./lane_set { LaneSet }
+import ./lanewise
 import ./memory { Memory }
 import ./word { Fault }
 
 pub type Core {
   pub readonly lanes: Lanes,
   pub scalars: [Int; register_count],
+  pub readonly vectors: List<List<Int>>,
   pub readonly masks: List<LaneSet>,
   pub memory: Memory,
 
   // A result is made here and then moved to its register, which may also be one of the operands.
+  // A fault partway through then leaves the register untouched.
+  spare_vector: List<Int>,
   spare_mask: LaneSet,
 }
 
@@ -19,8 +23,10 @@ pub fn Core.new(lanes: Lanes, take start: Memory) -> Core {
   Core {
     lanes,
     scalars: [0; register_count],
+    vectors: List.filled(register_count, List.filled(lanes, 0)),
     masks: List.filled(register_count, LaneSet.empty(lanes)),
     memory: start,
+    spare_vector: List.filled(lanes, 0),
     spare_mask: LaneSet.empty(lanes),
   }
 }
@@ -50,9 +56,38 @@ pub fn Core.execute(edit self, instruction: Instruction) -> Size? fails Fault {
       swap(edit @spare_mask, edit @masks[to.number])
     }
     :count_active(to, mask) => @scalars[to.number] = @masks[mask.number].count
+    :masked(operation, mask) => @execute_lanes(operation, mask)
   }
 
   none
 }
 
 fn Core.fit(self, wanted: Scalar) -> Size { @scalars[wanted.number].clamp(0, @lanes) }
+
+fn Core.execute_lanes(edit self, operation: LaneOp, mask: Mask) fails Fault {
+  edit active = @masks[mask.number]
+  match operation {
+    :broadcast(to, from) =>
+      lanewise.broadcast(edit @vectors[to.number], @scalars[from.number], active)
+    :sequence(to, start) =>
+      lanewise.sequence(edit @vectors[to.number], @scalars[start.number], active)
+    :binary(op, to, a, b) => {
+      lanewise.binary(op, edit @spare_vector, @vectors[a.number], @vectors[b.number], active)
+      lanewise.commit(edit @vectors[to.number], edit @spare_vector, active)
+    }
+    :unary(op, to, a) => {
+      lanewise.unary(op, edit @spare_vector, @vectors[a.number], active)
+      lanewise.commit(edit @vectors[to.number], edit @spare_vector, active)
+    }
+    :reduce(op, total, from) => {
+      start = @scalars[total.number]
+      @scalars[total.number] = lanewise.reduce(op, start, @vectors[from.number], active)
+    }
+    :keep_where(condition, a, b) => {
+      lanewise.keep_where(condition, @vectors[a.number], @vectors[b.number], edit active)
+    }
+    :keep_while(condition, a, b) => {
+      lanewise.keep_while(condition, @vectors[a.number], @vectors[b.number], edit active)
+    }
+  }
+}

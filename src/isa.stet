@@ -11,6 +11,9 @@ pub type RegisterNumber = u8 where it < register_count
 // A register that holds one word.
 pub data Scalar { number: RegisterNumber }
 
+// A register that holds a word in each lane.
+pub data Vector { number: RegisterNumber }
+
 // A register that says which lanes are active.
 pub data Mask { number: RegisterNumber }
 
@@ -30,6 +33,17 @@ pub type Instruction =
   | mask_all(to: Mask)
   | combine_masks(op: MaskOp, to: Mask, a: Mask, b: Mask)
   | count_active(to: Scalar, mask: Mask)
+  | masked(operation: LaneOp, mask: Mask)
+
+// What a vector instruction does in each active lane. There's no way to run one without a mask.
+pub type LaneOp =
+  | broadcast(to: Vector, from: Scalar)
+  | sequence(to: Vector, start: Scalar)
+  | binary(op: BinaryOp, to: Vector, a: Vector, b: Vector)
+  | unary(op: UnaryOp, to: Vector, a: Vector)
+  | reduce(op: BinaryOp, total: Scalar, from: Vector)
+  | keep_where(condition: Condition, a: Vector, b: Vector)
+  | keep_while(condition: Condition, a: Vector, b: Vector)
 
 // A program halts when it runs past its last instruction, or branches to there.
 pub type Program { pub readonly instructions: List<Instruction> }

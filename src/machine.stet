@@ -1,7 +1,7 @@
 // Runs a program on one model of the processor.
 
 import ./core { Core }
-import ./isa { Lanes, Mask, Program, Scalar }
+import ./isa { Lanes, Mask, Program, Scalar, Vector }
 import ./memory { Memory }
 import ./word { Fault }
 
@@ -41,5 +41,7 @@ pub fn Machine.run(edit self, max_steps: Int = no_step_limit) -> Ending {
 pub fn Machine.memory(self) -> read Memory { @core.memory }
 
 pub fn Machine.scalar(self, register: Scalar) -> Int { @core.scalars[register.number] }
+
+pub fn Machine.vector(self, register: Vector) -> [Int] { @core.vectors[register.number] }
 
 pub fn Machine.mask(self, register: Mask) -> [Bool] { @core.masks[register.number].is_active }
