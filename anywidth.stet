@@ -17,6 +17,7 @@ pub type UnplacedLabel = builder.UnplacedLabel
 pub type Program = isa.Program
 pub type Instruction = isa.Instruction
 pub type LaneOp = isa.LaneOp
+pub type Address = isa.Address
 pub type RegisterNumber = isa.RegisterNumber
 pub type Scalar = isa.Scalar
 pub type Vector = isa.Vector

@@ -1,7 +1,7 @@
 // Builds a program by calls. Each call adds an instruction, and names its destination first.
 // A vector instruction names its mask last, and leaves the masked-off lanes as they were.
 
-import ./isa { Instruction, Mask, Program, Scalar, Vector }
+import ./isa { Address, Instruction, Mask, Program, Scalar, Vector }
 import ./lane_set { MaskOp }
 import ./word { BinaryOp, Condition, UnaryOp }
 
@@ -139,4 +139,15 @@ pub fn Builder.keep_where(edit self, condition: Condition, a: Vector, b: Vector,
 // Masks off the first active lane where the condition doesn't hold, and every lane after it.
 pub fn Builder.keep_while(edit self, condition: Condition, a: Vector, b: Vector, mask: Mask) {
   @instructions.push(:masked(:keep_while(condition, a, b), mask))
+}
+
+// Loads each active lane. It traps if any of them faults.
+pub fn Builder.load(edit self, to: Vector, from: Address, mask: Mask) {
+  @instructions.push(:masked(:load(to, from), mask))
+}
+
+// Stores each active lane, in order, so the last one wins if they share an address. If any of them
+// faults, it traps and stores nothing.
+pub fn Builder.store(edit self, from: Vector, to: Address, mask: Mask) {
+  @instructions.push(:masked(:store(from, to), mask))
 }

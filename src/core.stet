@@ -1,9 +1,9 @@
 // The registers and memory of a running machine, and what each instruction does to them.
 
-import ./isa { Instruction, LaneOp, Lanes, Mask, Scalar, register_count }
+import ./isa { Address, Instruction, LaneOp, Lanes, Mask, Scalar, register_count }
 import ./lane_set { LaneSet }
 import ./lanewise
-import ./memory { Memory }
+import ./memory { Addresses, Memory }
 import ./word { Fault }
 
 pub type Core {
@@ -89,5 +89,24 @@ fn Core.execute_lanes(edit self, operation: LaneOp, mask: Mask) fails Fault {
     :keep_while(condition, a, b) => {
       lanewise.keep_while(condition, @vectors[a.number], @vectors[b.number], edit active)
     }
+    :load(to, from) => {
+      addresses = resolve(from, @scalars, @vectors)
+      if @memory.load_until_fault(addresses, active, edit @spare_vector) is some(lane) {
+        fail :unmapped(addresses.at(lane))
+      }
+
+      lanewise.commit(edit @vectors[to.number], edit @spare_vector, active)
+    }
+    :store(from, to) => {
+      @memory.store_lanes(resolve(to, @scalars, @vectors), active, @vectors[from.number])
+    }
+  }
+}
+
+fn resolve(address: Address, scalars: [Int; register_count], vectors: [List<Int>]) -> Addresses {
+  match address {
+    :consecutive(base, index) => :strided(scalars[base.number] +% scalars[index.number], 1)
+    :strided(base, stride) => :strided(scalars[base.number], scalars[stride.number])
+    :indexed(base, indexes) => :indexed(scalars[base.number], vectors[indexes.number])
   }
 }

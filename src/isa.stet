@@ -44,6 +44,14 @@ pub type LaneOp =
   | reduce(op: BinaryOp, total: Scalar, from: Vector)
   | keep_where(condition: Condition, a: Vector, b: Vector)
   | keep_while(condition: Condition, a: Vector, b: Vector)
+  | load(to: Vector, from: Address)
+  | store(from: Vector, to: Address)
+
+// How a load or a store finds the address for lane n.
+pub type Address =
+  | consecutive(base: Scalar, index: Scalar)  // base + index + n
+  | strided(base: Scalar, stride: Scalar)     // base + n * stride
+  | indexed(base: Scalar, indexes: Vector)    // base + indexes[n], for a gather or a scatter
 
 // A program halts when it runs past its last instruction, or branches to there.
 pub type Program { pub readonly instructions: List<Instruction> }

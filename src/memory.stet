@@ -3,6 +3,7 @@
 // An address counts words. Its high bits choose an array and its low bits a cell, so a lookup takes
 // constant time, and a program that runs off the end of one array faults before it reaches another.
 
+import ./lane_set { LaneSet }
 import ./word { Fault }
 
 const cell_bits = 40
@@ -68,4 +69,39 @@ internal inline fn Memory.store_fault(self, address: Int) -> Fault? {
 internal fn Memory.store(edit self, address: Int, value: Int) fails Fault {
   if @store_fault(address) is some(fault) { fail fault }
   @arrays[array_index(address)].cells[cell_index(address)] = value
+}
+
+// The address of each lane of a vector load or store.
+pub type Addresses = strided(first: Int, stride: Int) | indexed(base: Int, indexes: [Int])
+
+pub inline fn Addresses.at(self, lane: Size) -> Int {
+  match self {
+    :strided(first, stride) => first +% stride *% lane
+    :indexed(base, indexes) => base +% indexes[lane]
+  }
+}
+
+// Loads the active lanes in order until one faults, and returns that lane.
+internal fn Memory.load_until_fault(
+  self,
+  from: Addresses,
+  mask: LaneSet,
+  edit out: [Int],
+) -> Size? {
+  for lane in 0..mask.end {
+    if mask.is_active[lane] { out[lane] = @get(from.at(lane)) else return lane }
+  }
+
+  none
+}
+
+// Stores every active lane, or none if one of them faults.
+internal fn Memory.store_lanes(edit self, to: Addresses, mask: LaneSet, values: [Int]) fails Fault {
+  for lane in 0..mask.end {
+    if mask.is_active[lane] and @store_fault(to.at(lane)) is some(fault) { fail fault }
+  }
+
+  for lane in 0..mask.end {
+    if mask.is_active[lane] { @store(to.at(lane), values[lane]) }
+  }
 }
