@@ -146,6 +146,13 @@ pub fn Builder.load(edit self, to: Vector, from: Address, mask: Mask) {
   @instructions.push(:masked(:load(to, from), mask))
 }
 
+// Loads the active lanes in order, and stops at the first that faults. It traps only if that's the
+// first active lane. Otherwise `count` gets the number of lanes loaded, and the rest are masked
+// off.
+pub fn Builder.load_tentative(edit self, to: Vector, count: Scalar, from: Address, mask: Mask) {
+  @instructions.push(:masked(:load_tentative(to, count, from), mask))
+}
+
 // Stores each active lane, in order, so the last one wins if they share an address. If any of them
 // faults, it traps and stores nothing.
 pub fn Builder.store(edit self, from: Vector, to: Address, mask: Mask) {

@@ -97,6 +97,16 @@ fn Core.execute_lanes(edit self, operation: LaneOp, mask: Mask) fails Fault {
 
       lanewise.commit(edit @vectors[to.number], edit @spare_vector, active)
     }
+    :load_tentative(to, count, from) => {
+      addresses = resolve(from, @scalars, @vectors)
+      if @memory.load_until_fault(addresses, active, edit @spare_vector) is some(lane) {
+        if active.first() == lane { fail :unmapped(addresses.at(lane)) }
+        active.cut_at(lane)
+      }
+
+      lanewise.commit(edit @vectors[to.number], edit @spare_vector, active)
+      @scalars[count.number] = active.count
+    }
     :store(from, to) => {
       @memory.store_lanes(resolve(to, @scalars, @vectors), active, @vectors[from.number])
     }

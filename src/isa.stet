@@ -45,6 +45,7 @@ pub type LaneOp =
   | keep_where(condition: Condition, a: Vector, b: Vector)
   | keep_while(condition: Condition, a: Vector, b: Vector)
   | load(to: Vector, from: Address)
+  | load_tentative(to: Vector, count: Scalar, from: Address)
   | store(from: Vector, to: Address)
 
 // How a load or a store finds the address for lane n.

@@ -17,6 +17,8 @@ pub fn LaneSet.empty(lanes: Size) -> LaneSet {
 // True if every lane before `end` is active.
 pub fn LaneSet.is_dense(self) -> Bool { @count == @end }
 
+pub fn LaneSet.first(self) -> Int? { @is_active.find(true) }
+
 // Returns the first active lane that passes a test.
 pub inline fn LaneSet.find(self, passes: fn(Size) -> Bool) -> Size? {
   for lane in 0..@end {

@@ -95,3 +95,35 @@ test "a store to a read-only array traps, unless every lane is masked off" {
     expect ending == :halted
   }
 }
+
+// Gathers tentatively from `cells`, and describes the count, the mask and the vector, or the trap.
+fn tentative(indexes: [Int; 4], mask: Str) -> Text {
+  var code = with_lanes(indexes, mask)
+  code.set(x(2), 77)
+  code.load_tentative(v(1), x(2), :indexed(cells, v(0)), m(0))
+  (ending, machine) = run(code)
+  left = machine.mask(m(0)).map(active => if active { "#" } else { "." }).join("")
+  state = "{machine.scalar(x(2))} {left} {machine.vector(v(1))}"
+  if unmapped_index(ending, machine) is some(index) { "trap on {index}: {state}" } else { state }
+}
+
+test tentative {
+  [0, 1, 2, 0], "####" => "4 #### [10, 11, 12, 10]"
+  [0, 1, 2, 3], "####" => "3 ###. [10, 11, 12, -1]"
+  [0, 9, 1, 2], "####" => "1 #... [10, -1, -1, -1]"  // Good lanes after a fault aren't loaded.
+  [0, 9, 1, 2], "#.##" => "3 #.## [10, -1, 11, 12]"  // A masked-off lane doesn't stop it.
+  [9, 9, 1, 9], "..##" => "1 ..#. [-1, -1, 11, -1]"  // It counts lanes, and not positions.
+  [9, 9, 9, 9], "...." => "0 .... [-1, -1, -1, -1]"
+  [9, 0, 1, 2], "####" => "trap on 9: 77 #### [-1, -1, -1, -1]"
+  [8, 0, 9, 2], "..##" => "trap on 9: 77 ..## [-1, -1, -1, -1]"
+}
+
+test "a tentative load of consecutive cells stops at the end of the array" {
+  start = each(0..3)
+  var code = with_lanes([0; 4], "####")
+  code.set(x(2), start)
+  code.load_tentative(v(1), x(2), :consecutive(cells, x(2)), m(0))
+  (ending, machine) = run(code)
+  expect ending == :halted and machine.scalar(x(2)) == 3 - start
+  expect machine.vector(v(1)) == [10, 11, 12, -1, -1, -1][start..start + 4]
+}
