@@ -8,9 +8,11 @@ import ./src/isa
 import ./src/lane_set
 import ./src/machine
 import ./src/memory
+import ./src/usage
 import ./src/word
 
 pub type Builder = builder.Builder
+pub type Strip = builder.Strip
 pub type Label = builder.Label
 pub type UnplacedLabel = builder.UnplacedLabel
 
@@ -40,6 +42,8 @@ pub type Machine = machine.Machine
 pub type Job = machine.Job
 pub type Ending = machine.Ending
 pub type Trap = machine.Trap
+pub type Usage = usage.Usage
+pub type Tally = usage.Tally
 
 // These name the registers, as in x(0) or m(31).
 pub fn x(number: RegisterNumber) -> Scalar { Scalar { number } }

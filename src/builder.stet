@@ -55,6 +55,33 @@ pub fn Builder.jump(edit self, to: Label) {
   @branch(:equal, Scalar { number: 0 }, Scalar { number: 0 }, to)
 }
 
+// The three registers that `for_each_strip` keeps up to date: where the strip starts, how many
+// elements it has, and a mask with that many lanes.
+pub data Strip { index: Scalar, size: Scalar, mask: Mask } where index != size
+
+// The strip's cells in the array that starts at `base`.
+pub fn Strip.of(self, base: Scalar) -> Address { :consecutive(base, @index) }
+
+// Adds a loop over `count` elements, which takes as many as fit on each pass. `add_body` adds the
+// instructions for one pass. Those may change the strip's mask, but not its scalars or `count`.
+pub fn Builder.for_each_strip(edit self, strip: Strip, count: Scalar, add_body: fn(edit Builder)) {
+  require count != strip.index, count != strip.size
+
+  (top, check) = (@label(), @label())
+  @set(strip.index, 0)
+  @jump(check)
+
+  @place(top)
+  @scalar(:subtract, strip.size, count, strip.index)
+  @fit(strip.size, strip.size)
+  @mask_first(strip.mask, strip.size)
+  add_body(edit self)
+  @scalar(:add, strip.index, strip.index, strip.size)
+
+  @place(check)
+  @branch(:less, strip.index, count, top)
+}
+
 pub fn Builder.set(edit self, to: Scalar, value: Int) { @instructions.push(:set(to, value)) }
 
 pub fn Builder.set_float(edit self, to: Scalar, value: F64) { @set(to, word.from_float(value)) }

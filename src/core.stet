@@ -4,6 +4,7 @@ import ./isa { Address, Instruction, LaneOp, Lanes, Mask, Scalar, register_count
 import ./lane_set { LaneSet }
 import ./lanewise
 import ./memory { Addresses, Memory }
+import ./usage { Tally }
 import ./word { Fault }
 
 pub type Core {
@@ -32,7 +33,7 @@ pub fn Core.new(lanes: Lanes, take start: Memory) -> Core {
 }
 
 // Carries out an instruction, and returns its target if it's a branch that's taken.
-pub fn Core.execute(edit self, instruction: Instruction) -> Size? fails Fault {
+pub fn Core.execute(edit self, instruction: Instruction, edit tally: Tally) -> Size? fails Fault {
   match instruction {
     :set(to, value) => @scalars[to.number] = value
     :scalar(op, to, a, b) => @scalars[to.number] = op.apply(@scalars[a.number], @scalars[b.number])
@@ -56,7 +57,15 @@ pub fn Core.execute(edit self, instruction: Instruction) -> Size? fails Fault {
       swap(edit @spare_mask, edit @masks[to.number])
     }
     :count_active(to, mask) => @scalars[to.number] = @masks[mask.number].count
-    :masked(operation, mask) => @execute_lanes(operation, mask)
+    :masked(operation, mask) => {
+      offered = @masks[mask.number].count
+      @execute_lanes(operation, mask)
+
+      // A comparison does work in the lanes that it masks off, but a tentative load doesn't.
+      used = if operation is :load_tentative(_, _, _) { @masks[mask.number].count } else { offered }
+      tally.issued += 1
+      tally.used_lanes += used
+    }
   }
 
   none

@@ -3,6 +3,7 @@
 import ./core { Core }
 import ./isa { Lanes, Mask, Program, Scalar, Vector }
 import ./memory { Memory }
+import ./usage { Tally, Usage }
 import ./word { Fault }
 
 // A program and its input. Each argument sets a register, and the other registers start at 0.
@@ -13,14 +14,15 @@ pub data Trap { at: Size, fault: Fault }
 
 pub type Ending = halted | trapped(Trap) | out_of_steps
 
-pub type Machine { program: Program, core: Core, next: Size = 0 }
+pub type Machine { program: Program, core: Core, next: Size = 0, pub readonly usage: Usage }
 
 pub const no_step_limit = Int.max_value()
 
 pub fn Machine.new(take job: Job, lanes: Lanes) -> Machine {
   var start = Core.new(lanes, job.memory)
   for (register, value) in job.arguments { start.scalars[register.number] = value }
-  Machine { program: job.program, core: start }
+  by_instruction = List.filled(job.program.instructions.size, Tally {})
+  Machine { program: job.program, core: start, usage: Usage { lanes, steps: 0, by_instruction } }
 }
 
 // Runs until the program halts or traps, or `max_steps` more instructions have been carried out.
@@ -31,8 +33,12 @@ pub fn Machine.run(edit self, max_steps: Int = no_step_limit) -> Ending {
   for _ in 0..max_steps {
     at = @next
     instruction = @program.instructions.get(at) else break
-    target = @core.execute(instruction) catch fault { return :trapped(Trap { at, fault }) }
+    target = @core.execute(instruction, edit @usage.by_instruction[at]) catch fault {
+      return :trapped(Trap { at, fault })
+    }
+
     @next = target else (at + 1)
+    @usage.steps += 1
   }
 
   if @next == @program.instructions.size { :halted } else { :out_of_steps }
