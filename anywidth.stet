@@ -8,6 +8,7 @@ import ./src/isa
 import ./src/lane_set
 import ./src/machine
 import ./src/memory
+import ./src/survey
 import ./src/usage
 import ./src/word
 
@@ -44,6 +45,12 @@ pub type Ending = machine.Ending
 pub type Trap = machine.Trap
 pub type Usage = usage.Usage
 pub type Tally = usage.Tally
+
+pub type Survey = survey.Survey
+pub type Run = survey.Run
+pub type Verdict = survey.Verdict
+pub type Difference = survey.Difference
+pub type Place = survey.Place
 
 // These name the registers, as in x(0) or m(31).
 pub fn x(number: RegisterNumber) -> Scalar { Scalar { number } }

@@ -46,6 +46,8 @@ pub fn Machine.run(edit self, max_steps: Int = no_step_limit) -> Ending {
 
 pub fn Machine.memory(self) -> read Memory { @core.memory }
 
+pub fn Machine.into_memory(take self) -> Memory { @core.memory }
+
 pub fn Machine.scalar(self, register: Scalar) -> Int { @core.scalars[register.number] }
 
 pub fn Machine.vector(self, register: Vector) -> [Int] { @core.vectors[register.number] }

@@ -1,0 +1,97 @@
+// Runs one program at several lengths, and finds the results that depend on the length.
+
+import ./isa { Lanes }
+import ./machine { Ending, Job, Machine, no_step_limit }
+import ./memory { Memory }
+import ./usage { Usage }
+
+// A run's results are its ending and, if it halted, its memory. How much it had stored before a
+// trap, and what it left in registers, vary with the length even in a portable program.
+pub data Run { lanes: Lanes, ending: Ending, memory: Memory, usage: Usage }
+
+pub type Survey { pub readonly runs: List<Run> }
+
+pub type Verdict =
+  | agrees            // Every run halted, with the same bits in every cell.
+  | length_dependent  // Two runs finished, with different results.
+  | always_traps      // Every run ended in the same trap.
+  | inconclusive      // None differ, but a run was out of steps, or there weren't two lengths.
+
+// How the run at `other_lanes` differs from the one at `lanes`.
+pub data Difference { lanes: Lanes, other_lanes: Lanes, place: Place }
+
+// For an array, `first` is the index of the first cell that differs, and `count` is how many do.
+pub type Place = ending | cells(array: Text, first: Size, count: Size)
+
+// Runs a job once at each length, each time from the same start and with `max_steps` to spend.
+pub fn Survey.run(job: Job, lengths: [Lanes], max_steps: Int = no_step_limit) -> Survey {
+  require max_steps >= 0
+
+  Survey { runs: lengths.map(lanes => run_once(job, lanes, max_steps)) }
+}
+
+fn run_once(job: Job, lanes: Lanes, max_steps: Int) -> Run {
+  var model = Machine.new(job, lanes)
+  ending = model.run(max_steps)
+  Run { lanes, ending, usage: model.usage, memory: model.into_memory() }
+}
+
+// A short machine needs more steps for the same work, so running out of them proves nothing.
+fn Run.is_finished(self) -> Bool { @ending is not :out_of_steps }
+
+fn Run.has_same_results(self, other: Run) -> Bool {
+  @ending == other.ending and (@ending is not :halted or @memory == other.memory)
+}
+
+pub fn Survey.verdict(self) -> Verdict {
+  reference = @runs.first_where(run => run.is_finished()) else return :inconclusive
+  if @runs.any(run => run.is_finished() and not run.has_same_results(reference)) {
+    return :length_dependent
+  }
+
+  if @runs.any(run => not run.is_finished()) { return :inconclusive }
+  if @runs.all(run => run.lanes == reference.lanes) { return :inconclusive }
+  if reference.ending is :halted { :agrees } else { :always_traps }
+}
+
+// Lists the evidence for a verdict of `:length_dependent`, and is empty for any other. Endings are
+// compared with the first run that finished, and arrays with the first that halted.
+pub fn Survey.differences(self) -> List<Difference> { @ending_differences() + @cell_differences() }
+
+fn Survey.ending_differences(self) -> List<Difference> {
+  reference = @runs.first_where(run => run.is_finished()) else return []
+  var found = List<Difference>()
+  for run in @runs {
+    if run.is_finished() and run.ending != reference.ending {
+      found.push(Difference { lanes: reference.lanes, other_lanes: run.lanes, place: :ending })
+    }
+  }
+
+  found
+}
+
+fn Survey.cell_differences(self) -> List<Difference> {
+  reference = @runs.first_where(run => run.ending is :halted) else return []
+  var found = List<Difference>()
+  for run in @runs {
+    if run.ending is not :halted { continue }
+    for at, array in reference.memory.arrays {
+      if compare_cells(array.name, array.cells, run.memory.arrays[at].cells) is some(place) {
+        found.push(Difference { lanes: reference.lanes, other_lanes: run.lanes, place })
+      }
+    }
+  }
+
+  found
+}
+
+fn compare_cells(name: Str, cells: [Int], others: [Int]) -> Place? {
+  require cells.size == others.size
+
+  first = cells.common_prefix(others).size
+  if first == cells.size { return none }
+
+  var count: Size = 0
+  for at in first..cells.size { count += Int(cells[at] != others[at]) }
+  :cells(name, first, count)
+}

@@ -1,0 +1,100 @@
+import anywidth { Builder, Difference, Job, Lanes, Memory, Strip, Survey, m, v, x }
+
+const out = x(0)
+const count = x(1)
+const strip = Strip { index: x(2), size: x(3), mask: m(0) }
+
+// Makes a job with ten floats at `out`, and a number of elements in `count`.
+pub fn job_of(elements: Int, add_code: fn(edit Builder)) -> Job {
+  var code = Builder.new(), memory = Memory.new()
+  add_code(edit code)
+  _ = memory.add_ints("untouched", [1, 2, 3])
+  address = memory.add_floats("out", [0.0; 10])
+  Job { program: code.finish(), memory, arguments: [(out, address), (count, elements)] }
+}
+
+// Numbers the cells. That's portable if `start` is the strip's index, but not if it's always 0.
+pub fn numbering(elements: Int, start: anywidth.Scalar = strip.index) -> Job {
+  job_of(elements, (edit code) => code.for_each_strip(strip, count, (edit body) => {
+    body.sequence(v(0), start, strip.mask)
+    body.vector_unary(:float_from_int, v(0), v(0), strip.mask)
+    body.store(v(0), strip.of(out), strip.mask)
+  }))
+}
+
+// Fills one whole vector, however long that is.
+pub fn unmasked_fill(value: F64) -> Job {
+  job_of(0, (edit code) => {
+    code.mask_all(m(0))
+    code.set_float(x(4), value)
+    code.broadcast(v(0), x(4), m(0))
+    code.store(v(0), strip.of(out), m(0))
+  })
+}
+
+test "a portable program agrees, though its registers and step counts differ" {
+  survey = Survey.run(numbering(10), [1, 3, 4, 64])
+  expect survey.verdict() == :agrees and survey.differences() == []
+  expect survey.runs.map(run => run.lanes) == [1, 3, 4, 64]
+  expect survey.runs[1].memory.floats("out") == List.filled_by(10, at => F64(at))
+}
+
+test "a program that stores its lane numbers is flagged, with the cells that differ" {
+  survey = Survey.run(numbering(10, x(9)), [10, 4, 16])
+  expect survey.verdict() == :length_dependent
+  expect survey.differences()
+    == [Difference { lanes: 10, other_lanes: 4, place: :cells("out", 4, 6) }]
+}
+
+test "a program that could differ isn't flagged unless it does" {
+  expect Survey.run(numbering(10, x(9)), [10, 16]).verdict() == :agrees
+  expect Survey.run(unmasked_fill(0.0), [1, 2]).verdict() == :agrees
+}
+
+test "a NaN agrees with a NaN, and a negative zero differs from a zero" {
+  nan = job_of(0, (edit code) => {
+    code.scalar(:divide_float, x(4), count, count)
+    code.store_scalar(x(4), out)
+  })
+
+  expect Survey.run(nan, [1, 2]).verdict() == :agrees
+  expect Survey.run(unmasked_fill(-0.0), [1, 2]).verdict() == :length_dependent
+}
+
+test "a trap at the first length doesn't hide a difference between the others" {
+  expect Survey.run(unmasked_fill(1.0), [11, 2, 3]).differences() == [
+    Difference { lanes: 11, other_lanes: 2, place: :ending },
+    Difference { lanes: 11, other_lanes: 3, place: :ending },
+    Difference { lanes: 2, other_lanes: 3, place: :cells("out", 2, 1) },
+  ]
+}
+
+test "runs that hit the same trap don't differ, however much they had stored" {
+  survey = Survey.run(numbering(11), [1, 4, 16])
+  expect survey.runs[0].memory.ints("out") != survey.runs[1].memory.ints("out")
+  expect survey.verdict() == :always_traps and survey.differences() == []
+}
+
+test "a run that's out of steps is no evidence either way" {
+  unfinished = Survey.run(numbering(10), [1, 5, 10], max_steps: 30)
+  expect unfinished.runs.map(run => run.ending) == [:out_of_steps, :halted, :halted]
+  expect unfinished.verdict() == :inconclusive and unfinished.differences() == []
+
+  expect Survey.run(numbering(10, x(9)), [1, 5, 10], max_steps: 30).verdict() == :length_dependent
+  expect Survey.run(numbering(10), [1, 5], max_steps: 0).verdict() == :inconclusive
+}
+
+test "it takes two different lengths to agree" {
+  lengths = List.filled(each(0..3), Lanes(4))
+  expect Survey.run(numbering(10), lengths).verdict() == :inconclusive
+}
+
+test "differences are listed exactly when a program is flagged" {
+  for job in [numbering(10), numbering(11), numbering(10, x(9)), unmasked_fill(1.0)] {
+    choices: List<Lanes> = [1, 5, 10, 11, 12]
+    for n in 0..125 {
+      survey = Survey.run(job, [choices[n / 25], choices[n / 5 % 5], choices[n % 5]], 30)
+      expect survey.differences().is_empty() == (survey.verdict() != :length_dependent)
+    }
+  }
+}
