@@ -8,6 +8,7 @@ import ./src/isa
 import ./src/lane_set
 import ./src/machine
 import ./src/memory
+import ./src/report as reporting
 import ./src/survey
 import ./src/usage
 import ./src/word
@@ -60,3 +61,6 @@ pub fn m(number: RegisterNumber) -> Mask { Mask { number } }
 // Registers hold 64-bit words. These two convert a float to and from the word with its bits.
 pub fn word_from_float(number: F64) -> Int { word.from_float(number) }
 pub fn float_from_word(bits: Int) -> F64 { word.to_float(bits) }
+
+// A table of a survey's runs, with their lane usage, and then its verdict and differences.
+pub fn report(results: Survey) -> Text { reporting.text(results) }

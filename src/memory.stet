@@ -44,7 +44,9 @@ fn Memory.add(edit self, take array: Array) -> Int {
   @arrays.size * array_spacing
 }
 
-fn Memory.named(self, name: Str) -> read Array? { @arrays.first_where(array => array.name == name) }
+pub fn Memory.named(self, name: Str) -> read Array? {
+  @arrays.first_where(array => array.name == name)
+}
 
 // These two return an array's cells, or none if no array has the name.
 pub fn Memory.ints(self, name: Str) -> List<Int>? { (try @named(name)).cells }
@@ -54,6 +56,13 @@ pub fn Memory.floats(self, name: Str) -> List<F64>? { (try @named(name)).cells.m
 fn array_index(address: Int) -> Int { (address >> cell_bits) - 1 }
 
 fn cell_index(address: Int) -> Size { address & (array_spacing - 1) }
+
+// Names an address by the nearest array, as in "rain[-1]", even if it's outside that array.
+pub fn Memory.describe(self, address: Int) -> Text {
+  nearest = array_index(address) + Int(cell_index(address) >= array_spacing / 2)
+  array = @arrays.get(nearest) else return "address {address}"
+  "{array.name}[{address - (nearest + 1) * array_spacing}]"
+}
 
 // Returns the word at an address, or none if the address is unmapped.
 pub inline fn Memory.get(self, address: Int) -> Int? {

@@ -29,3 +29,12 @@ test "a name belongs to one array" {
   expect memory.add_floats("rain", [2.0]) fails NameTaken { name: "rain" }
   expect memory.ints("rain") == [1] and memory.ints("snow") is none
 }
+
+test "an address is named by the nearest array" {
+  var memory = Memory.new()
+  (rain, snow) = (memory.add_ints("rain", [1]), memory.add_ints("snow", [2]))
+  expect memory.describe(rain + 5) == "rain[5]" and memory.describe(snow - 1) == "snow[-1]"
+
+  far = each(0, -1, Int.min_value(), Int.max_value())
+  expect memory.describe(far) == "address {far}"
+}
