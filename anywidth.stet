@@ -3,6 +3,7 @@
 
 pub module
 
+import ./src/binary
 import ./src/builder
 import ./src/isa
 import ./src/lane_set
@@ -19,6 +20,7 @@ pub type Label = builder.Label
 pub type UnplacedLabel = builder.UnplacedLabel
 
 pub type Program = isa.Program
+pub type BadBinary = binary.BadBinary
 pub type Instruction = isa.Instruction
 pub type LaneOp = isa.LaneOp
 pub type Address = isa.Address
@@ -61,6 +63,10 @@ pub fn m(number: RegisterNumber) -> Mask { Mask { number } }
 // Registers hold 64-bit words. These two convert a float to and from the word with its bits.
 pub fn word_from_float(number: F64) -> Int { word.from_float(number) }
 pub fn float_from_word(bits: Int) -> F64 { word.to_float(bits) }
+
+// These two convert a program to and from its binary, which runs at every length.
+pub fn encode(program: Program) -> List<u8> { binary.encode(program) }
+pub fn decode(bytes: [u8]) -> Program fails BadBinary { binary.decode(bytes) }
 
 // A table of a survey's runs, with their lane usage, and then its verdict and differences.
 pub fn report(results: Survey) -> Text { reporting.text(results) }

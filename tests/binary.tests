@@ -1,0 +1,70 @@
+import anywidth { Builder, Instruction, Program, decode, encode, m, v, x }
+import codec
+import random
+import ./generator
+
+fn sample() -> Program {
+  var code = Builder.new()
+  top = code.label()
+  code.set(x(1), -2)
+  code.place(top)
+  code.load_tentative(v(31), x(2), :indexed(x(3), v(4)), m(5))
+  code.vector(:max_float, v(1), v(2), v(3), m(5))
+  code.branch(:at_least_float, x(1), x(2), top)
+  code.finish()
+}
+
+test "the format stays as it is, so that saved binaries keep working" {
+  expected = [
+    "414e595731 0400000000000000",
+    "00 01 feffffffffffffff",
+    "0c 08 1f 02 020304 05",
+    "0c 02 11 01 02 03 05",
+    "06 0b 01 02 0100000000000000",
+  ]
+
+  expect codec.hex(encode(sample())) == expected.join("").replace(" ", "")
+}
+
+test "a random program reads back the same" (seed: u32) {
+  var rng = random.new(seed)
+  program = generator.any_program(edit rng, 200)
+  expect decode(encode(program)).instructions == program.instructions
+}
+
+test "any instruction reads back the same" (instruction: Instruction) {
+  if Program.from_instructions([instruction]) is some(program) {
+    expect decode(encode(program)).instructions == [instruction]
+  } else {
+    expect instruction is :branch(_, _, _, target) and target > 1
+  }
+}
+
+test "a binary that's cut short, or has bytes left over, is refused" {
+  bytes = encode(sample())
+  for size in 0..5 { expect decode(bytes[..size]) fails :wrong_signature }
+  for size in 5..bytes.size { expect decode(bytes[..size]) fails :cut_short }
+  expect decode(bytes + [0]) fails :bad_byte(50)
+}
+
+fn damaged(offset: Int, value: u8) -> List<u8> {
+  var bytes = encode(sample())
+  bytes[offset] = value
+  bytes
+}
+
+expect decode(damaged(12, 0xff)) fails :cut_short
+expect decode(damaged(13, 13)) fails :bad_byte(13)
+expect decode(damaged(14, 32)) fails :bad_byte(14)
+expect decode(damaged(42, 5)) fails :branch_out_of_range
+expect decode(damaged(49, 0xff)) fails :branch_out_of_range
+
+test "a binary with any byte changed is refused, or is exactly another program's" {
+  for offset in 0..encode(sample()).size {
+    for value in 0..256 {
+      bytes = damaged(offset, u8(value))
+      program = decode(bytes) catch _ { continue }
+      expect encode(program) == bytes
+    }
+  }
+}
