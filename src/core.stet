@@ -33,7 +33,8 @@ pub fn Core.new(lanes: Lanes, take start: Memory) -> Core {
 }
 
 // Carries out an instruction, and returns its target if it's a branch that's taken.
-pub fn Core.execute(edit self, instruction: Instruction, edit tally: Tally) -> Size? fails Fault {
+pub inline fn Core.execute(edit self, instruction: Instruction, edit tally: Tally) -> Size?
+    fails Fault {
   match instruction {
     :set(to, value) => @scalars[to.number] = value
     :scalar(op, to, a, b) => @scalars[to.number] = op.apply(@scalars[a.number], @scalars[b.number])

@@ -90,6 +90,11 @@ pub inline fn Addresses.at(self, lane: Size) -> Int {
   }
 }
 
+// True if one array has `size` cells from an address on, so that they can be copied as a block.
+fn Memory.has_run(self, first: Int, size: Size) -> Bool {
+  @arrays.get(array_index(first)) is some(array) and cell_index(first) + size <= array.cells.size
+}
+
 // Loads the active lanes in order until one faults, and returns that lane.
 internal fn Memory.load_until_fault(
   self,
@@ -97,6 +102,12 @@ internal fn Memory.load_until_fault(
   mask: LaneSet,
   edit out: [Int],
 ) -> Size? {
+  if from is :strided(first, 1) and mask.is_dense() and @has_run(first, mask.end) {
+    start = cell_index(first)
+    out[..mask.end].copy_from(@arrays[array_index(first)].cells[start..start + mask.end])
+    return none
+  }
+
   for lane in 0..mask.end {
     if mask.is_active[lane] { out[lane] = @get(from.at(lane)) else return lane }
   }
@@ -106,6 +117,15 @@ internal fn Memory.load_until_fault(
 
 // Stores every active lane, or none if one of them faults.
 internal fn Memory.store_lanes(edit self, to: Addresses, mask: LaneSet, values: [Int]) fails Fault {
+  if to is :strided(first, 1)
+      and mask.is_dense()
+      and @has_run(first, mask.end)
+      and @store_fault(first) is none {
+    start = cell_index(first)
+    @arrays[array_index(first)].cells[start..start + mask.end].copy_from(values[..mask.end])
+    return
+  }
+
   for lane in 0..mask.end {
     if mask.is_active[lane] and @store_fault(to.at(lane)) is some(fault) { fail fault }
   }
