@@ -43,7 +43,26 @@ fn Run.has_same_results(self, other: Run) -> Bool {
   @ending == other.ending and (@ending is not :halted or @memory == other.memory)
 }
 
+spec fn really_differ(a: Run, b: Run) -> Bool {
+  match (a.ending, b.ending) {
+    (:out_of_steps, _) | (_, :out_of_steps) => false
+    (:halted, :halted) => a.memory != b.memory
+    (:trapped(one), :trapped(other)) => one != other
+    else => true
+  }
+}
+
 pub fn Survey.verdict(self) -> Verdict {
+  claim (result is :length_dependent) == any a in @runs {
+    any b in @runs { really_differ(a, b) }
+  }
+
+  // Nobody is told to trust a program that trapped, didn't finish, or ran at only one length.
+  claim (result is :agrees)
+    == ((any a in @runs {
+      any b in @runs { a.lanes != b.lanes }
+    }) and (every run in @runs { run.ending is :halted and run.memory == @runs[0].memory }))
+
   reference = @runs.first_where(run => run.is_finished()) else return :inconclusive
   if @runs.any(run => run.is_finished() and not run.has_same_results(reference)) {
     return :length_dependent
