@@ -19,6 +19,10 @@ pub type Core {
   spare_vector: List<Int>,
   spare_mask: LaneSet,
 }
+  claim @vectors.size == register_count and @masks.size == register_count
+  claim @spare_vector.size == @lanes and every vector in @vectors { vector.size == @lanes }
+  claim @spare_mask.is_active.size == @lanes
+    and every mask in @masks { mask.is_active.size == @lanes }
 
 pub fn Core.new(lanes: Lanes, take start: Memory) -> Core {
   Core {

@@ -7,15 +7,31 @@ pub type LaneSet {
   pub readonly count: Size,
   pub readonly end: Size,
 }
+  claim @end <= @is_active.size
+  claim every lane in @end..@is_active.size { not @is_active[lane] }
+  claim @count == @is_active.count(active => active)
 
 pub type MaskOp = both | either | only_first
 
 pub fn LaneSet.empty(lanes: Size) -> LaneSet {
+  claim result.is_active.size == lanes
+
   LaneSet { is_active: List.filled(lanes, false), count: 0, end: 0 }
 }
 
 // True if every lane before `end` is active.
-pub fn LaneSet.is_dense(self) -> Bool { @count == @end }
+pub fn LaneSet.is_dense(self) -> Bool {
+  claim if result {
+    every lane in 0..@end { @is_active[lane] }
+  }
+
+  prove @count == @is_active[..@end].count(active => active) by {
+    count_join(@is_active[..@end], @is_active[@end..], active => active)
+    count_range(@is_active[@end..], active => active)
+  }
+
+  @count == @end
+}
 
 pub fn LaneSet.first(self) -> Int? { @is_active.find(true) }
 
@@ -32,6 +48,9 @@ pub inline fn LaneSet.find(self, passes: fn(Size) -> Bool) -> Size? {
 pub fn LaneSet.set_first(edit self, count: Size) {
   require count <= @is_active.size
 
+  claim @is_active.size == old @is_active.size
+  claim every lane, active in @is_active { active == (lane < count) }
+
   if @is_dense() and @count == count { return }
   @is_active[..count].fill(true)
   @is_active[count..max(count, @end)].fill(false)
@@ -41,6 +60,9 @@ pub fn LaneSet.set_first(edit self, count: Size) {
 // Masks off a lane and all that come after it.
 pub fn LaneSet.cut_at(edit self, lane: Size) {
   require lane <= @end
+
+  claim @is_active.size == old @is_active.size
+  claim every each, active in @is_active { active == (each < lane and (old @is_active)[each]) }
 
   @is_active[lane..@end].fill(false)
   (@count, @end) = measure(@is_active[..lane])
@@ -66,6 +88,10 @@ pub simd fn LaneSet.set_combined(edit self, op: MaskOp, a: [Bool], b: [Bool]) {
 
 // Returns the number of active lanes, and the position after the last of them.
 simd fn measure(is_active: [Bool]) -> (Size, Size) {
+  claim result.0 == is_active.count(active => active)
+  claim result.1 <= is_active.size
+    and every lane in result.1..is_active.size { not is_active[lane] }
+
   last = is_active.find_last(true) else return (0, 0)
   (is_active.count(active => active), last + 1)
 }

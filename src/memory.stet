@@ -17,6 +17,7 @@ pub type Format = ints | floats
 pub data Array { name: Text, format: Format, access: Access, cells: List<Int> }
 
 pub type Memory { pub readonly arrays: List<Array> }
+  claim every array in @arrays { array.cells.size < array_spacing }
 
 pub data NameTaken { name: Text }
 
@@ -39,6 +40,8 @@ pub fn Memory.add_floats(edit self, name: Str, values: [F64], access: Access = :
 }
 
 fn Memory.add(edit self, take array: Array) -> Int {
+  require array.cells.size < array_spacing  // That's 8 TiB.
+
   if @named(array.name) is not none { fail NameTaken { name: array.name } }
   @arrays.push(array)
   @arrays.size * array_spacing
@@ -76,6 +79,11 @@ internal inline fn Memory.store_fault(self, address: Int) -> Fault? {
 }
 
 internal fn Memory.store(edit self, address: Int, value: Int) fails Fault {
+  claim fails == ((old self).store_fault(address) is not none)
+  claim if fails { identical(self, old self) } else { @get(address) == value }
+  claim every other: Int { other == address or @get(other) == (old self).get(other) }
+  claim every other: Int { @store_fault(other) == (old self).store_fault(other) }
+
   if @store_fault(address) is some(fault) { fail fault }
   @arrays[array_index(address)].cells[cell_index(address)] = value
 }
@@ -90,8 +98,19 @@ pub inline fn Addresses.at(self, lane: Size) -> Int {
   }
 }
 
+pub spec fn Addresses.covers(self, lanes: Int) -> Bool {
+  if self is :indexed(_, indexes) { indexes.size == lanes } else { true }
+}
+
 // True if one array has `size` cells from an address on, so that they can be copied as a block.
 fn Memory.has_run(self, first: Int, size: Size) -> Bool {
+  claim if result {
+    every n in 0..size {
+      array_index(first +% n) == array_index(first)
+        and cell_index(first +% n) == cell_index(first) + n
+    }
+  }
+
   @arrays.get(array_index(first)) is some(array) and cell_index(first) + size <= array.cells.size
 }
 
@@ -102,6 +121,18 @@ internal fn Memory.load_until_fault(
   mask: LaneSet,
   edit out: [Int],
 ) -> Size? {
+  proved require from.covers(mask.is_active.size), out.size == mask.is_active.size
+
+  spec stop = result else mask.is_active.size
+
+  claim if result is some(lane) {
+    lane < mask.end and mask.is_active[lane] and @get(from.at(lane)) is none
+  }
+
+  claim every lane in 0..stop {
+    if mask.is_active[lane] { @get(from.at(lane)) == out[lane] }
+  }
+
   if from is :strided(first, 1) and mask.is_dense() and @has_run(first, mask.end) {
     start = cell_index(first)
     out[..mask.end].copy_from(@arrays[array_index(first)].cells[start..start + mask.end])
@@ -117,6 +148,19 @@ internal fn Memory.load_until_fault(
 
 // Stores every active lane, or none if one of them faults.
 internal fn Memory.store_lanes(edit self, to: Addresses, mask: LaneSet, values: [Int]) fails Fault {
+  proved require to.covers(mask.is_active.size), values.size == mask.is_active.size
+
+  claim fails == any lane, active in mask.is_active {
+    active and (old self).store_fault(to.at(lane)) is not none
+  }
+
+  claim if fails { identical(self, old self) }
+  claim every address: Int {
+    @get(address) == (old self).get(address) or any lane, active in mask.is_active {
+      active and to.at(lane) == address and @get(address) == values[lane]
+    }
+  }
+
   if to is :strided(first, 1)
       and mask.is_dense()
       and @has_run(first, mask.end)
@@ -131,6 +175,8 @@ internal fn Memory.store_lanes(edit self, to: Addresses, mask: LaneSet, values: 
   }
 
   for lane in 0..mask.end {
+    invariant every address: Int { @store_fault(address) == (old self).store_fault(address) }
+
     if mask.is_active[lane] { @store(to.at(lane), values[lane]) }
   }
 }
