@@ -39,6 +39,8 @@ pub fn Core.new(lanes: Lanes, take start: Memory) -> Core {
 // Carries out an instruction, and returns its target if it's a branch that's taken.
 pub inline fn Core.execute(edit self, instruction: Instruction, edit tally: Tally) -> Size?
     fails Fault {
+  claim if fails { @looks_like(old self) }
+
   match instruction {
     :set(to, value) => @scalars[to.number] = value
     :scalar(op, to, a, b) => @scalars[to.number] = op.apply(@scalars[a.number], @scalars[b.number])
@@ -79,6 +81,55 @@ pub inline fn Core.execute(edit self, instruction: Instruction, edit tally: Tall
 fn Core.fit(self, wanted: Scalar) -> Size { @scalars[wanted.number].clamp(0, @lanes) }
 
 fn Core.execute_lanes(edit self, operation: LaneOp, mask: Mask) fails Fault {
+  spec before = old self
+  spec was_active = before.masks[mask.number].is_active
+
+  claim if fails { @looks_like(before) }
+
+  // Only an active lane can cause a trap, and in a tentative load, only the first.
+  claim fails == any lane in 0..before.lanes {
+    was_active[lane]
+      and before.would_fault(operation, lane)
+      and (operation is not :load_tentative(_, _, _)
+        or every earlier in 0..lane { not was_active[earlier] })
+  }
+
+  // A masked-off lane stays masked off, and keeps its value in every register.
+  claim every lane in 0..before.lanes {
+    if not was_active[lane] {
+      not @masks[mask.number].is_active[lane]
+        and every number, vector in @vectors { vector[lane] == before.vectors[number][lane] }
+    }
+  }
+
+  // A cell changes only if an active lane stores to it.
+  claim every address: Int {
+    if @memory.get(address) != before.memory.get(address) {
+      operation is :store(from, to) and any lane in 0..before.lanes {
+        was_active[lane]
+          and before.address(to, lane) == address
+          and @memory.get(address) == before.vectors[from.number][lane]
+      }
+    }
+  }
+
+  // A tentative load loads the active lanes before the first fault and no others, and reports them
+  // in its mask and its count.
+  claim if succeeds and operation is :load_tentative(to, count, from) {
+    @scalars[count.number] == @masks[mask.number].is_active.count(loaded => loaded)
+      and every lane in 0..before.lanes {
+        @masks[mask.number].is_active[lane]
+            == (was_active[lane] and every each in 0..=lane {
+              not (was_active[each] and before.would_fault(operation, each))
+            })
+          and if @masks[mask.number].is_active[lane] {
+            before.memory.get(before.address(from, lane)) == @vectors[to.number][lane]
+          } else {
+            @vectors[to.number][lane] == before.vectors[to.number][lane]
+          }
+      }
+  }
+
   edit active = @masks[mask.number]
   match operation {
     :broadcast(to, from) =>
@@ -132,5 +183,34 @@ fn resolve(address: Address, scalars: [Int; register_count], vectors: [List<Int>
     :consecutive(base, index) => :strided(scalars[base.number] +% scalars[index.number], 1)
     :strided(base, stride) => :strided(scalars[base.number], scalars[stride.number])
     :indexed(base, indexes) => :indexed(scalars[base.number], vectors[indexes.number])
+  }
+}
+
+// True if a program couldn't tell the two apart.
+spec fn Core.looks_like(self, other: Core) -> Bool {
+  @scalars == other.scalars
+    and @vectors == other.vectors
+    and @masks == other.masks
+    and @memory == other.memory
+}
+
+// True if a lane would fault, were it active.
+spec fn Core.would_fault(self, operation: LaneOp, lane: Size) -> Bool {
+  match operation {
+    :binary(op, _, _, divisor) | :reduce(op, _, divisor) =>
+      op is :divide | :remainder and @vectors[divisor.number][lane] == 0
+    :unary(op, _, a) =>
+      op is :int_from_float and word.to_float(@vectors[a.number][lane]).trunc().to_int() is none
+    :load(_, from) | :load_tentative(_, _, from) => @memory.get(@address(from, lane)) is none
+    :store(_, to) => @memory.store_fault(@address(to, lane)) is not none
+    :broadcast(_, _) | :sequence(_, _) | :keep_where(_, _, _) | :keep_while(_, _, _) => false
+  }
+}
+
+spec fn Core.address(self, address: Address, lane: Size) -> Int {
+  match address {
+    :consecutive(base, index) => @scalars[base.number] +% @scalars[index.number] +% lane
+    :strided(base, stride) => @scalars[base.number] +% @scalars[stride.number] *% lane
+    :indexed(base, indexes) => @scalars[base.number] +% @vectors[indexes.number][lane]
   }
 }
