@@ -25,10 +25,7 @@ pub fn LaneSet.is_dense(self) -> Bool {
     every lane in 0..@end { @is_active[lane] }
   }
 
-  prove @count == @is_active[..@end].count(active => active) by {
-    count_join(@is_active[..@end], @is_active[@end..], active => active)
-    count_range(@is_active[@end..], active => active)
-  }
+  prove @count == @is_active[..@end].count(active => active)
 
   @count == @end
 }
