@@ -64,7 +64,12 @@ pub fn Strip.of(self, base: Scalar) -> Address { :consecutive(base, @index) }
 
 // Adds a loop over `count` elements, which takes as many as fit on each pass. `add_body` adds the
 // instructions for one pass. Those may change the strip's mask, but not its scalars or `count`.
-pub fn Builder.for_each_strip(edit self, strip: Strip, count: Scalar, add_body: fn(edit Builder)) {
+pub fn Builder.for_each_strip<E>(
+  edit self,
+  strip: Strip,
+  count: Scalar,
+  add_body: fn(edit Builder) fails E,
+) fails E {
   require count != strip.index, count != strip.size
 
   (top, check) = (@label(), @label())

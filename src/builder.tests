@@ -26,3 +26,15 @@ test "a branch can go to the end of a program, but no further" {
   expect Program.from_instructions([:branch(:less, a, b, 1)]) is not none
   expect Program.from_instructions([:branch(:less, a, b, 2)]) is none
 }
+
+data NoSuchField {}
+
+test "a caller's own failure passes through a strip loop" {
+  var code = Builder.new()
+  strip = Strip { index: a, size: b, mask: Mask { number: 0 } }
+  expect code.for_each_strip(
+    strip,
+    Scalar { number: 3 },
+    (edit _body) => fail NoSuchField {},
+  ) fails NoSuchField {}
+}
