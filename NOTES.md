@@ -17,3 +17,24 @@
 4. A program is never said to agree at every length if a run differs, traps or doesn't finish.
 5. An instruction that traps changes nothing.
 6. A program that's saved as a binary reads back as the same program.
+
+## Other rules that a user would notice
+- Scalars that aren't arguments and all vectors start at 0, and all masks start with no active lane.
+- Integers and addresses wrap at 64 bits. Division rounds toward zero, a shift uses the low six bits
+  of its count, and a right shift keeps the sign.
+- Dividing an integer by zero traps, and so does converting a NaN or a too-large float to an integer.
+  Other float operations never trap, and all the NaNs that they make have the same bits.
+- If several active lanes fault, the trap names the first. If a store's lanes share an address, the
+  last one wins.
+- A tentative load with no active lane doesn't trap, and reports 0. One never stops early without a
+  fault, as real processors may.
+- Arrays are 2^40 cells apart, so an array has to be smaller than that, and an index that large can
+  reach another array. Two arrays can't share a name.
+- Results are compared by their bits, so a NaN agrees with the same NaN, and -0 differs from 0.
+- Two traps differ if their instructions, their kinds or their addresses do.
+- There's no limit on steps unless the caller gives `max_steps`.
+- Lane usage counts the lanes that were active as each vector instruction began. A tentative load
+  counts only those that it loaded, and an instruction that traps isn't counted, even as a step.
+- A branch to a label that was never placed makes `finish` fail. These mistakes of a caller panic: a
+  register above 31, no lanes, a negative `max_steps`, placing a label twice, and using one scalar
+  for two of a strip loop's index, size and count.
