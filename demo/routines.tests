@@ -45,3 +45,8 @@ test "partial sums are flagged only on numbers that they round differently" {
   expect Survey.run(total_by_lanes([1e16, 1.0, -1e16, 1.0]), [1, 2]).verdict() == :length_dependent
   expect portable_result(total_by_lanes([1.0, 2.0, 3.0, 4.0]), "total") == [10.0]
 }
+
+test "a machine with 65,537 lanes agrees with a short one" {
+  job = total_until_missing(tenths(150_000) + [missing])
+  expect Survey.run(job, [8, 65_537]).verdict() == :agrees
+}
