@@ -11,6 +11,7 @@ pub type LaneSet {
   claim every lane in @end..@is_active.size { not @is_active[lane] }
   claim @count == @is_active.count(active => active)
 
+// A saved binary names a case by its position, so add new ones only at the end.
 pub type MaskOp = both | either | only_first
 
 pub fn LaneSet.empty(lanes: Size) -> LaneSet {

@@ -2,6 +2,9 @@
 //
 // A word has no type of its own. It's held as an Int, and an operation whose name ends in `_float`
 // reads its bits as an IEEE 754 double.
+//
+// A saved binary names an operation or a condition by its position, so add new ones only at the
+// end.
 
 pub type BinaryOp =
   | add
