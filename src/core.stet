@@ -41,6 +41,21 @@ pub inline fn Core.execute(edit self, instruction: Instruction, edit tally: Tall
     fails Fault {
   claim if fails { @looks_like(old self) }
 
+  // A program that asks what fits, or makes a mask, gets the machine's whole length.
+  claim if instruction is :fit(to, wanted) {
+    succeeds and @scalars[to.number] == max(0, min((old @scalars)[wanted.number], @lanes))
+  }
+
+  claim if instruction is :mask_first(to, count) {
+    succeeds and every lane, active in @masks[to.number].is_active {
+      active == (lane < @scalars[count.number])
+    }
+  }
+
+  claim if instruction is :mask_all(to) {
+    succeeds and every active in @masks[to.number].is_active { active }
+  }
+
   match instruction {
     :set(to, value) => @scalars[to.number] = value
     :scalar(op, to, a, b) => @scalars[to.number] = op.apply(@scalars[a.number], @scalars[b.number])

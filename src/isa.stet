@@ -56,6 +56,9 @@ pub type Address =
 
 // A program halts when it runs past its last instruction, or branches to there.
 pub type Program { pub readonly instructions: List<Instruction> }
+  claim every each in @instructions {
+    if each is :branch(_, _, _, target) { target <= @instructions.size }
+  }
 
 // Returns none if a branch leads outside the program.
 pub fn Program.from_instructions(take instructions: List<Instruction>) -> Program? {

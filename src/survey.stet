@@ -1,6 +1,6 @@
 // Runs one program at several lengths, and finds the results that depend on the length.
 
-import ./isa { Lanes }
+import ./isa { Lanes, Vector }
 import ./machine { Ending, Job, Machine, no_step_limit }
 import ./memory { Memory }
 import ./usage { Usage }
@@ -27,13 +27,35 @@ pub type Place = ending | cells(array: Text, first: Size, count: Size)
 pub fn Survey.run(job: Job, lengths: [Lanes], max_steps: Int = no_step_limit) -> Survey {
   require max_steps >= 0
 
+  claim result.runs.size == lengths.size
+  claim every at, run in result.runs {
+    run.lanes == lengths[at] and run == run_alone(job, lengths[at], max_steps)
+  }
+
   Survey { runs: lengths.map(lanes => run_once(job, lanes, max_steps)) }
 }
 
 fn run_once(job: Job, lanes: Lanes, max_steps: Int) -> Run {
+  require max_steps >= 0
+
+  claim result == run_alone(job, lanes, max_steps)
+
   var model = Machine.new(job, lanes)
   ending = model.run(max_steps)
   Run { lanes, ending, usage: model.usage, memory: model.into_memory() }
+}
+
+// What a caller gets from a Machine, with no survey. Its `lanes` are measured, and not copied from
+// the argument. Only claims call this, to check `run_once`, so keep the two apart.
+fn run_alone(job: Job, lanes: Lanes, max_steps: Int) -> Run {
+  require max_steps >= 0
+
+  claim result.lanes == lanes and result.usage.lanes == lanes
+
+  var alone = Machine.new(job, lanes)
+  ending = alone.run(max_steps)
+  length = alone.vector(Vector { number: 0 }).size
+  Run { lanes: length, ending, memory: alone.memory(), usage: alone.usage }
 }
 
 // A short machine needs more steps for the same work, so running out of them proves nothing.
@@ -71,6 +93,21 @@ pub fn Survey.verdict(self) -> Verdict {
   if @runs.any(run => not run.is_finished()) { return :inconclusive }
   if @runs.all(run => run.lanes == reference.lanes) { return :inconclusive }
   if reference.ending is :halted { :agrees } else { :always_traps }
+}
+
+// A job is flagged exactly when it differs at two of the lengths that were asked for, if each is
+// run by itself on a machine of that length.
+pub proof fn is_flagged_by_real_runs(job: Job, lengths: [Lanes], max_steps: Int) {
+  require max_steps >= 0
+
+  claim if Survey.run(job, lengths, max_steps) returns survey
+      and every lanes in lengths { run_alone(job, lanes, max_steps) returns _ } {
+    (survey.verdict() is :length_dependent) == any a in lengths {
+      any b in lengths {
+        a != b and really_differ(run_alone(job, a, max_steps), run_alone(job, b, max_steps))
+      }
+    }
+  }
 }
 
 // Lists the evidence for a verdict of `:length_dependent`, and is empty for any other. Endings are

@@ -98,3 +98,39 @@ test "differences are listed exactly when a program is flagged" {
     }
   }
 }
+
+// Stores the machine's length in the first three cells, having found it out in three ways.
+fn measuring() -> Job {
+  job_of(Int.max_value(), (edit code) => {
+    code.fit(x(4), count)
+    code.mask_all(m(0))
+    code.count_active(x(5), m(0))
+    code.mask_first(m(1), count)
+    code.count_active(x(6), m(1))
+    for at, length in [x(4), x(5), x(6)] { code.store_scalar(length, out, at) }
+  })
+}
+
+test "each run's program sees the length that was asked for, in the order that it was asked" {
+  lengths: List<Lanes> = [129, 1, 128, 7, 7, 257, 4097, 65_537]
+  runs = Survey.run(measuring(), lengths).runs
+  expect runs.map(run => run.lanes) == lengths and runs.map(run => run.usage.lanes) == lengths
+  for run in runs {
+    expect (try run.memory.ints("out"))[..3] == [Int(run.lanes); 3]
+  }
+}
+
+test "a run doesn't see what an earlier one stored" {
+  counting = job_of(0, (edit code) => {
+    code.load_scalar(x(4), out)
+    code.scalar_constant(:add, x(4), x(4), 1)
+    code.store_scalar(x(4), out)
+  })
+
+  for run in Survey.run(counting, [1, 2, 2]).runs { expect (try run.memory.ints("out"))[0] == 1 }
+}
+
+test "each run has exactly max_steps to spend" {
+  expect Survey.run(measuring(), [1, 2], max_steps: 8).runs.all(run => run.ending is :halted)
+  expect Survey.run(measuring(), [1, 2], max_steps: 7).runs.all(run => run.ending is :out_of_steps)
+}
