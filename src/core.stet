@@ -1,5 +1,7 @@
 // The registers and memory of a running machine, and what each instruction does to them.
 
+part lane_spec
+
 import ./isa { Address, Instruction, LaneOp, Lanes, Mask, Scalar, register_count }
 import ./lane_set { LaneSet }
 import ./lanewise
@@ -145,6 +147,13 @@ fn Core.execute_lanes(edit self, operation: LaneOp, mask: Mask) fails Fault {
       }
   }
 
+  // These fix the rest of the outcome, which leaves a masked-off lane nothing to affect.
+  claim if fails fault { before.faults_first_with(fault, operation, mask) }
+  claim if succeeds { @has_masks_from(before, operation, mask) }
+  claim if succeeds { @has_vectors_from(before, operation, mask) }
+  claim if succeeds { @has_scalars_from(before, operation, mask) }
+  claim if succeeds { @has_stores_from(before, operation, mask) }
+
   edit active = @masks[mask.number]
   match operation {
     :broadcast(to, from) =>
@@ -207,25 +216,4 @@ spec fn Core.looks_like(self, other: Core) -> Bool {
     and @vectors == other.vectors
     and @masks == other.masks
     and @memory == other.memory
-}
-
-// True if a lane would fault, were it active.
-spec fn Core.would_fault(self, operation: LaneOp, lane: Size) -> Bool {
-  match operation {
-    :binary(op, _, _, divisor) | :reduce(op, _, divisor) =>
-      op is :divide | :remainder and @vectors[divisor.number][lane] == 0
-    :unary(op, _, a) =>
-      op is :int_from_float and word.to_float(@vectors[a.number][lane]).trunc().to_int() is none
-    :load(_, from) | :load_tentative(_, _, from) => @memory.get(@address(from, lane)) is none
-    :store(_, to) => @memory.store_fault(@address(to, lane)) is not none
-    :broadcast(_, _) | :sequence(_, _) | :keep_where(_, _, _) | :keep_while(_, _, _) => false
-  }
-}
-
-spec fn Core.address(self, address: Address, lane: Size) -> Int {
-  match address {
-    :consecutive(base, index) => @scalars[base.number] +% @scalars[index.number] +% lane
-    :strided(base, stride) => @scalars[base.number] +% @scalars[stride.number] *% lane
-    :indexed(base, indexes) => @scalars[base.number] +% @vectors[indexes.number][lane]
-  }
 }

@@ -19,14 +19,38 @@ inline fn fill<E>(edit out: [Int], mask: LaneSet, value: fn(Size) -> Int fails E
   }
 }
 
-pub fn broadcast(edit out: [Int], value: Int, mask: LaneSet) { fill(edit out, mask, _ => value) }
+pub fn broadcast(edit out: [Int], value: Int, mask: LaneSet) {
+  proved require out.size == mask.is_active.size
+
+  claim every lane, active in mask.is_active {
+    out[lane] == if active { value } else { (old out)[lane] }
+  }
+
+  fill(edit out, mask, _ => value)
+}
 
 pub fn sequence(edit out: [Int], start: Int, mask: LaneSet) {
+  proved require out.size == mask.is_active.size
+
+  claim every lane, active in mask.is_active {
+    out[lane] == if active { start +% lane } else { (old out)[lane] }
+  }
+
   fill(edit out, mask, lane => start +% lane)
 }
 
 pub simd fn binary(op: BinaryOp, edit out: [Int], a: [Int], b: [Int], mask: LaneSet) fails Fault {
   require mask.end <= out.size, mask.end <= a.size, mask.end <= b.size
+
+  claim if fails fault { fault is :division_by_zero }
+  claim fails
+    == (op is :divide | :remainder
+      and any lane in 0..mask.end { mask.is_active[lane] and b[lane] == 0 })
+  claim if succeeds {
+    every lane in 0..mask.end {
+      if mask.is_active[lane] { out[lane] == op.apply(a[lane], b[lane]) }
+    }
+  }
 
   match op {
     :add => fill(edit out, mask, lane => BinaryOp.add.apply(a[lane], b[lane]))
@@ -41,11 +65,32 @@ pub simd fn binary(op: BinaryOp, edit out: [Int], a: [Int], b: [Int], mask: Lane
 }
 
 pub fn unary(op: UnaryOp, edit out: [Int], a: [Int], mask: LaneSet) fails Fault {
+  proved require mask.end <= out.size, mask.end <= a.size
+
+  claim if fails fault { fault is :float_out_of_range }
+  claim fails
+    == (op is :int_from_float and any lane in 0..mask.end {
+      mask.is_active[lane] and word.to_float(a[lane]).trunc().to_int() is none
+    })
+
+  claim if succeeds {
+    every lane in 0..mask.end {
+      if mask.is_active[lane] { out[lane] == op.apply(a[lane]) }
+    }
+  }
+
   fill(edit out, mask, lane => op.apply(a[lane]))
 }
 
 // Moves the active lanes of `spare` into a register. What's left in `spare` has no meaning.
 pub fn commit(edit register: List<Int>, edit spare: List<Int>, mask: LaneSet) {
+  proved require register.size == mask.is_active.size, spare.size == register.size
+
+  claim register.size == old register.size and spare.size == old spare.size
+  claim every lane, active in mask.is_active {
+    register[lane] == if active { (old spare)[lane] } else { (old register)[lane] }
+  }
+
   if mask.count == register.size {
     swap(edit register, edit spare)
   } else {
@@ -56,6 +101,16 @@ pub fn commit(edit register: List<Int>, edit spare: List<Int>, mask: LaneSet) {
 // Lanes are combined strictly in order. A tree would be faster, but would round a sum of floats
 // differently at each length.
 pub fn reduce(op: BinaryOp, start: Int, values: [Int], mask: LaneSet) -> Int fails Fault {
+  proved require values.size == mask.is_active.size
+
+  claim if fails fault { fault is :division_by_zero }
+  claim fails
+    == (op is :divide | :remainder
+      and any lane in 0..mask.end { mask.is_active[lane] and values[lane] == 0 })
+  claim if succeeds {
+    total_before(values.size, op, start, values, mask.is_active) == result
+  }
+
   match op {
     :add => fold(:add, start, values, mask)
     :add_float => fold(:add_float, start, values, mask)
@@ -64,19 +119,68 @@ pub fn reduce(op: BinaryOp, start: Int, values: [Int], mask: LaneSet) -> Int fai
 }
 
 inline fn fold(op: BinaryOp, start: Int, values: [Int], mask: LaneSet) -> Int fails Fault {
+  proved require values.size == mask.is_active.size
+
+  claim if succeeds {
+    total_before(values.size, op, start, values, mask.is_active) == result
+  }
+
   var total = start
   for lane in 0..mask.end {
+    invariant total_before(lane, op, start, values, mask.is_active) == total
+
     if mask.is_active[lane] { total = op.apply(total, values[lane]) }
+  }
+
+  prove every lane in mask.end..=values.size {
+    total_before(lane, op, start, values, mask.is_active) == total
   }
 
   total
 }
 
+// The total of the active lanes that come before `lane`, or none if one of them faults.
+pub spec fn total_before(
+  lane: Int,
+  op: BinaryOp,
+  start: Int,
+  values: [Int],
+  is_active: [Bool],
+) -> Int? {
+  require lane <= values.size, lane <= is_active.size, Int.min_value() <= start <= Int.max_value()
+
+  claim if result is some(total) { Int.min_value() <= total <= Int.max_value() }
+
+  if lane <= 0 { return start }
+  total = try total_before(lane - 1, op, start, values, is_active)
+  if not is_active[lane - 1] { return total }
+  op.apply(total, values[lane - 1]) catch _ { return none }
+}
+
 pub fn keep_where(condition: Condition, a: [Int], b: [Int], edit mask: LaneSet) {
+  proved require a.size == mask.is_active.size, b.size == a.size
+
+  claim mask.is_active.size == a.size
+  claim every lane, active in mask.is_active {
+    active == ((old mask.is_active)[lane] and condition.holds(a[lane], b[lane]))
+  }
+
   mask.retain(lane => condition.holds(a[lane], b[lane]))
 }
 
 pub fn keep_while(condition: Condition, a: [Int], b: [Int], edit mask: LaneSet) {
+  proved require a.size == mask.is_active.size, b.size == a.size
+
+  spec was_active = old mask.is_active
+
+  claim mask.is_active.size == a.size
+  claim every lane, active in mask.is_active {
+    active
+      == (was_active[lane] and every each in 0..=lane {
+        if was_active[each] { condition.holds(a[each], b[each]) }
+      })
+  }
+
   stop = match condition {
     :not_equal => first_failure(:not_equal, a, b, mask)
     :not_equal_float => first_failure(:not_equal_float, a, b, mask)

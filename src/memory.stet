@@ -161,6 +161,26 @@ internal fn Memory.store_lanes(edit self, to: Addresses, mask: LaneSet, values: 
     }
   }
 
+  // The fault is that of the first active lane that has one.
+  claim if fails fault {
+    any lane, active in mask.is_active {
+      active and (old self).store_fault(to.at(lane)) == fault and every earlier in 0..lane {
+        if mask.is_active[earlier] { (old self).store_fault(to.at(earlier)) is none }
+      }
+    }
+  }
+
+  // Every active lane is stored, unless a later one has the same address.
+  claim if succeeds {
+    every lane in 0..mask.end {
+      if mask.is_active[lane] and every later in lane + 1..mask.end {
+        not (mask.is_active[later] and to.at(later) == to.at(lane))
+      } {
+        @get(to.at(lane)) == values[lane]
+      }
+    }
+  }
+
   if to is :strided(first, 1)
       and mask.is_dense()
       and @has_run(first, mask.end)
