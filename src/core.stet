@@ -1,13 +1,13 @@
 // The registers and memory of a running machine, and what each instruction does to them.
 
-part lane_spec
+part lane_spec, never_reads
 
-import ./isa { Address, Instruction, LaneOp, Lanes, Mask, Scalar, register_count }
+import ./isa { Address, Instruction, LaneOp, Lanes, Mask, Scalar, Vector, register_count }
 import ./lane_set { LaneSet }
 import ./lanewise
 import ./memory { Addresses, Memory }
 import ./usage { Tally }
-import ./word { Fault }
+import ./word { BinaryOp, Fault }
 
 pub type Core {
   pub readonly lanes: Lanes,
@@ -128,6 +128,11 @@ fn Core.execute_lanes(edit self, operation: LaneOp, mask: Mask) fails Fault {
           and @memory.get(address) == before.vectors[from.number][lane]
       }
     }
+  }
+
+  // What's mapped, and what's writable, stay as they were.
+  claim every address: Int {
+    @memory.store_fault(address) == before.memory.store_fault(address)
   }
 
   // A tentative load loads the active lanes before the first fault and no others, and reports them

@@ -155,6 +155,7 @@ internal fn Memory.store_lanes(edit self, to: Addresses, mask: LaneSet, values: 
   }
 
   claim if fails { identical(self, old self) }
+  claim every address: Int { @store_fault(address) == (old self).store_fault(address) }
   claim every address: Int {
     @get(address) == (old self).get(address) or any lane, active in mask.is_active {
       active and to.at(lane) == address and @get(address) == values[lane]
