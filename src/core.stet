@@ -58,6 +58,20 @@ pub inline fn Core.execute(edit self, instruction: Instruction, edit tally: Tall
     succeeds and every active in @masks[to.number].is_active { active }
   }
 
+  claim if instruction is :combine_masks(op, to, a, b) {
+    succeeds and every lane, active in @masks[to.number].is_active {
+      active
+        == op.holds((old @masks)[a.number].is_active[lane], (old @masks)[b.number].is_active[lane])
+    }
+  }
+
+  claim if instruction is :count_active(to, mask) {
+    succeeds and @scalars[to.number] == (old @masks)[mask.number].is_active.count(active => active)
+  }
+
+  // Only a masked instruction writes to a vector.
+  claim instruction is :masked(_, _) or @vectors == old @vectors
+
   match instruction {
     :set(to, value) => @scalars[to.number] = value
     :scalar(op, to, a, b) => @scalars[to.number] = op.apply(@scalars[a.number], @scalars[b.number])
@@ -213,6 +227,22 @@ fn resolve(address: Address, scalars: [Int; register_count], vectors: [List<Int>
     :strided(base, stride) => :strided(scalars[base.number], scalars[stride.number])
     :indexed(base, indexes) => :indexed(scalars[base.number], vectors[indexes.number])
   }
+}
+
+// Proves that `execute` does to a vector instruction just what `execute_lanes` does, so that the
+// claims of the one hold of the other.
+pub fn executes_by_lanes(
+  take whole: Core,
+  operation: LaneOp,
+  mask: Mask,
+  edit tally: Tally,
+) -> ProofOnly<Bool> fails nothing {
+  claim result
+
+  var by_lanes = copy whole, lanes_fault: Fault? = none
+  by_lanes.execute_lanes(operation, mask) catch fault { lanes_fault = fault }
+  whole_fault = whole.fault_from(:masked(operation, mask), edit tally)
+  proof_only(whole_fault == lanes_fault and whole.looks_like(by_lanes))
 }
 
 // True if a program couldn't tell the two apart.

@@ -14,6 +14,14 @@ pub type LaneSet {
 // A saved binary names a case by its position, so add new ones only at the end.
 pub type MaskOp = both | either | only_first
 
+pub spec fn MaskOp.holds(self, a: Bool, b: Bool) -> Bool {
+  match self {
+    :both => a and b
+    :either => a or b
+    :only_first => a and not b
+  }
+}
+
 pub fn LaneSet.empty(lanes: Size) -> LaneSet {
   claim result.is_active.size == lanes
 
@@ -74,6 +82,8 @@ pub inline fn LaneSet.retain(edit self, passes: fn(Size) -> Bool) {
 
 pub simd fn LaneSet.set_combined(edit self, op: MaskOp, a: [Bool], b: [Bool]) {
   require a.size == @is_active.size, b.size == @is_active.size
+
+  claim every lane, active in @is_active { active == op.holds(a[lane], b[lane]) }
 
   match op {
     :both => for lane in 0..a.size { @is_active[lane] = a[lane] & b[lane] }

@@ -1,4 +1,4 @@
-import anywidth { Access, Ending, Job, Machine, Memory, Trap, m, v, x }
+import anywidth { Access, Ending, Job, Machine, Memory, Run, Survey, Trap, m, v, x }
 import random { Rng }
 import ./generator { registers_used }
 import ./model { Cell, Model }
@@ -70,4 +70,16 @@ test "the machine agrees with a plain model after each step of a random program"
       expect_same_steps(job, plain)
     }
   }
+}
+
+test "one long run of a random program ends as its single steps do" (seed: u32) {
+  var rng = random.new(seed)
+  (lanes, max_steps) = (1 + rng.below(300), 1 + rng.below(80))
+  (job, _) = any_start(edit rng, lanes)
+
+  var machine = Machine.new(job, lanes), ending: Ending = :out_of_steps
+  for _ in 0..max_steps { ending = machine.run(1) }
+
+  expect Survey.run(job, [lanes], max_steps).runs
+    == [Run { lanes, ending, memory: machine.memory(), usage: machine.usage }]
 }
