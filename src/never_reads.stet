@@ -20,20 +20,11 @@ pub fn never_reads_masked_off_lanes(
   fault = one.fault_from(:masked(operation, mask), edit tally)
   other_fault = other.fault_from(:masked(operation, mask), edit other_tally)
 
-  proof if operation is :reduce(op, total, from) {
-    totals_agree(
-      start.lanes,
-      op,
-      start.scalars[total.number],
-      start.vectors[from.number],
-      other_start.vectors[from.number],
-      start.masks[mask.number].is_active,
-    )
-  }
-
+  proof faults_agree(start, other_start, operation, mask)
+  prove (fault is none) == (other_fault is none)
   prove fault == other_fault
-  proof if fault is none and operation is :store(from, to) {
-    stores_agree(one, other, start, other_start, from, to, mask)
+  proof if fault is none {
+    results_agree(one, other, start, other_start, operation, mask)
   }
 
   proof_only(
@@ -73,6 +64,65 @@ spec fn agree_where_active(
           }
       }
     }
+}
+
+proof fn faults_agree(one: Core, other: Core, operation: LaneOp, mask: Mask) {
+  require agree_where_active(one, other, one, operation, mask)
+
+  claim every lane, active in one.masks[mask.number].is_active {
+    if active {
+      one.would_fault(operation, lane) == other.would_fault(operation, lane)
+    }
+  }
+
+  claim every a: Fault {
+    every b: Fault {
+      if one.faults_first_with(a, operation, mask) and other.faults_first_with(b, operation, mask) {
+        a == b
+      }
+    }
+  }
+}
+
+spec fn Core.results_from(self, before: Core, operation: LaneOp, mask: Mask) -> Bool {
+  @has_masks_from(before, operation, mask)
+    and @has_vectors_from(before, operation, mask)
+    and @has_scalars_from(before, operation, mask)
+    and @has_stores_from(before, operation, mask)
+    and every address: Int {
+      @memory.store_fault(address) == before.memory.store_fault(address)
+        and (operation is :store(_, _) or @memory.get(address) == before.memory.get(address))
+    }
+}
+
+proof fn results_agree(
+  one: Core,
+  other: Core,
+  start: Core,
+  other_start: Core,
+  operation: LaneOp,
+  mask: Mask,
+) {
+  require agree_where_active(start, other_start, start, operation, mask)
+  require one.results_from(start, operation, mask), other.results_from(other_start, operation, mask)
+
+  claim agree_where_active(one, other, start, operation, mask)
+
+  faults_agree(start, other_start, operation, mask)
+  if operation is :reduce(op, total, from) {
+    totals_agree(
+      start.lanes,
+      op,
+      start.scalars[total.number],
+      start.vectors[from.number],
+      other_start.vectors[from.number],
+      start.masks[mask.number].is_active,
+    )
+  }
+
+  if operation is :store(from, to) { stores_agree(one, other, start, other_start, from, to, mask) }
+  prove one.masks[mask.number].is_active == other.masks[mask.number].is_active
+  prove one.scalars == other.scalars
 }
 
 proof fn stores_agree(
