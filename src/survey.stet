@@ -85,6 +85,11 @@ pub fn Survey.verdict(self) -> Verdict {
       any b in @runs { a.lanes != b.lanes }
     }) and (every run in @runs { run.ending is :halted and run.memory == @runs[0].memory }))
 
+  claim (result is :always_traps)
+    == ((any a in @runs {
+      any b in @runs { a.lanes != b.lanes }
+    }) and (every run in @runs { run.ending is :trapped(_) and run.ending == @runs[0].ending }))
+
   reference = @runs.first_where(run => run.is_finished()) else return :inconclusive
   if @runs.any(run => run.is_finished() and not run.has_same_results(reference)) {
     return :length_dependent
@@ -112,9 +117,27 @@ pub proof fn is_flagged_by_real_runs(job: Job, lengths: [Lanes], max_steps: Int)
 
 // Lists the evidence for a verdict of `:length_dependent`, and is empty for any other. Endings are
 // compared with the first run that finished, and arrays with the first that halted.
-pub fn Survey.differences(self) -> List<Difference> { @ending_differences() + @cell_differences() }
+pub fn Survey.differences(self) -> List<Difference> {
+  claim every difference in result { @bears_out(difference) }
+
+  @ending_differences() + @cell_differences()
+}
+
+// True if a difference names two runs that really differ, in the way that it says.
+spec fn Survey.bears_out(self, difference: Difference) -> Bool {
+  any a in @runs {
+    any b in @runs {
+      a.lanes == difference.lanes
+        and b.lanes == difference.other_lanes
+        and really_differ(a, b)
+        and (difference.place is :ending) == (a.ending != b.ending)
+    }
+  }
+}
 
 fn Survey.ending_differences(self) -> List<Difference> {
+  claim every difference in result { @bears_out(difference) }
+
   reference = @runs.first_where(run => run.is_finished()) else return []
   var found = List<Difference>()
   for run in @runs {
@@ -127,6 +150,8 @@ fn Survey.ending_differences(self) -> List<Difference> {
 }
 
 fn Survey.cell_differences(self) -> List<Difference> {
+  claim every difference in result { @bears_out(difference) }
+
   reference = @runs.first_where(run => run.ending is :halted) else return []
   var found = List<Difference>()
   for run in @runs {
@@ -143,6 +168,8 @@ fn Survey.cell_differences(self) -> List<Difference> {
 
 fn compare_cells(name: Str, cells: [Int], others: [Int]) -> Place? {
   require cells.size == others.size
+
+  claim (result is none) == (cells == others)
 
   first = cells.common_prefix(others).size
   if first == cells.size { return none }

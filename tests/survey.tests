@@ -1,4 +1,4 @@
-import anywidth { Builder, Difference, Job, Lanes, Memory, Strip, Survey, m, v, x }
+import anywidth { Builder, Difference, Job, Lanes, Memory, Place, Strip, Survey, m, v, x }
 
 const out = x(0)
 const count = x(1)
@@ -133,4 +133,62 @@ test "a run doesn't see what an earlier one stored" {
 test "each run has exactly max_steps to spend" {
   expect Survey.run(measuring(), [1, 2], max_steps: 8).runs.all(run => run.ending is :halted)
   expect Survey.run(measuring(), [1, 2], max_steps: 7).runs.all(run => run.ending is :out_of_steps)
+}
+
+test "two traps differ if their instructions, their kinds or their addresses do" {
+  by_instruction = job_of(0, (edit code) => {
+    code.set(x(4), 2)
+    code.fit(x(4), x(4))
+    code.scalar_constant(:subtract, x(4), x(4), 1)
+    code.scalar(:divide, x(5), x(4), x(4))
+    code.scalar_constant(:divide, x(5), x(4), 0)
+  })
+
+  by_address = job_of(2, (edit code) => {
+    code.fit(x(4), count)
+    code.load_scalar(x(5), x(4))
+  })
+
+  var by_kind = job_of(2, (edit code) => {
+    code.fit(x(4), count)
+    code.scalar(:add, x(4), x(4), x(5))
+    code.store_scalar(x(4), x(4))
+  })
+
+  by_kind.arguments.push((x(5), by_kind.memory.add_ints("locked", [0, 0], :read_only)))
+
+  for job in [by_instruction, by_address, by_kind] {
+    survey = Survey.run(job, [1, 2])
+    expect survey.runs.all(run => run.ending is :trapped(_))
+    expect survey.verdict() == :length_dependent
+    expect survey.differences() == [Difference { lanes: 1, other_lanes: 2, place: :ending }]
+  }
+}
+
+// Makes an array of integers for each list of marks, and stores the length in the marked cells.
+pub fn marking(arrays: [List<Bool>]) -> Job {
+  var code = Builder.new(), memory = Memory.new()
+  code.set(count, Int.max_value())
+  code.fit(count, count)
+  for number, marks in arrays {
+    code.set(out, memory.add_ints("array{number}", List.filled(marks.size, 0)))
+    for at, is_marked in marks {
+      if is_marked { code.store_scalar(count, out, at) }
+    }
+  }
+
+  Job { program: code.finish(), memory }
+}
+
+test "every array that differs is listed, with its first cell and count" (arrays: [List<Bool>; 3]) {
+  var expected = List<Difference>()
+  for other_lanes in [2, 9] {
+    for number, marks in arrays {
+      first = marks.find(true) else continue
+      place = Place.cells("array{number}", first, marks.count(is_marked => is_marked))
+      expected.push(Difference { lanes: 5, other_lanes, place })
+    }
+  }
+
+  expect Survey.run(marking(arrays), [5, 2, 5, 9]).differences() == expected
 }
