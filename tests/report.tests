@@ -1,5 +1,5 @@
 import anywidth { Survey, report, x }
-import ./survey { job_of, numbering, unmasked_fill }
+import ./survey { job_of, marking, numbering, unmasked_fill }
 
 test "a report shows each run's usage and ending, and then what differs" {
   expect report(Survey.run(unmasked_fill(1.5), [2, 4, 16])) == """
@@ -35,4 +35,37 @@ test "a scalar program has no lane usage to show" {
         2      0           -  trapped at instruction 0: address 5 is unmapped
     The program TRAPS in the same way at each of these lengths.
     """
+}
+
+test "a report says when the runs agree" {
+  expect report(Survey.run(numbering(10), [5, 16])) == """
+    lanes  steps  lanes used  ending
+        5     19      100.0%  halted
+       16     11       62.5%  halted
+    The results are the same at each of these lengths.
+    """
+}
+
+test "a report shows each differing cell as it is in the two runs that it names" {
+  job = marking([[false], [false, true, true]])
+  expect report(Survey.run(job, [5, 1, 9])).lines()[4..] == [
+    "The results DEPEND ON THE LENGTH.",
+    "  5 against 1 lane: array1[1] is 5 against 1 (2 cells differ)",
+    "  5 against 9 lanes: array1[1] is 5 against 9 (2 cells differ)",
+  ]
+}
+
+test "a report names each kind of fault" {
+  dividing = job_of(0, (edit code) => code.scalar(:remainder, x(4), x(4), x(4)))
+  converting = job_of(0, (edit code) => {
+    code.set_float(x(4), 1e19)
+    code.scalar_unary(:int_from_float, x(4), x(4))
+  })
+
+  var storing = job_of(0, (edit code) => code.store_scalar(x(4), x(5), 1))
+  storing.arguments.push((x(5), storing.memory.add_ints("locked", [0, 0], :read_only)))
+
+  expect report(Survey.run(dividing, [1])).contains("instruction 0: division by zero\n")
+  expect report(Survey.run(converting, [1])).contains("1: a float doesn't fit in an integer\n")
+  expect report(Survey.run(storing, [1])).contains("instruction 0: locked[1] is read-only\n")
 }
