@@ -25,26 +25,65 @@ pub NameTaken is Shown {
   fn text(self) -> Text { "there's already an array named {@name}" }
 }
 
-pub fn Memory.new() -> Memory { Memory { arrays: [] } }
+pub fn Memory.new() -> Memory {
+  claim every address: Int {
+    result.get(address) is none and result.store_fault(address) == :unmapped(address)
+  }
+
+  Memory { arrays: [] }
+}
 
 // Adds an array, and returns the address of its first cell.
 pub fn Memory.add_ints(edit self, name: Str, values: [Int], access: Access = :writable) -> Int
     fails NameTaken {
+  claim if succeeds { @maps_also(old self, result, values, access) } else { self == old self }
+
   @add(Array { name, format: :ints, access, cells: copy values })
 }
 
 // Adds an array, and returns the address of its first cell.
 pub fn Memory.add_floats(edit self, name: Str, values: [F64], access: Access = :writable) -> Int
     fails NameTaken {
+  claim if succeeds {
+    @maps_also(old self, result, values.map(word.from_float), access)
+  } else {
+    self == old self
+  }
+
   @add(Array { name, format: :floats, access, cells: values.map(word.from_float) })
 }
 
 fn Memory.add(edit self, take array: Array) -> Int {
   require array.cells.size < array_spacing  // That's 8 TiB.
 
+  claim fails == any each in old @arrays { each.name == array.name }
+  claim if succeeds {
+    @maps_also(old self, result, array.cells, array.access)
+  } else {
+    self == old self
+  }
+
   if @named(array.name) is not none { fail NameTaken { name: array.name } }
   @arrays.push(array)
   @arrays.size * array_spacing
+}
+
+// True if this is `before` with just these cells added, from the address `first` on. The claims
+// about lanes call `get` and `store_fault`, so this says what those two mean.
+spec fn Memory.maps_also(self, before: Memory, first: Int, cells: [Int], access: Access) -> Bool {
+  every address: Int {
+    if first <= address < first + cells.size {
+      before.get(address) is none
+        and @get(address) == cells[address - first]
+        and if access is :writable {
+          @store_fault(address) is none
+        } else {
+          @store_fault(address) == :read_only(address)
+        }
+    } else {
+      @get(address) == before.get(address) and @store_fault(address) == before.store_fault(address)
+    }
+  }
 }
 
 pub fn Memory.named(self, name: Str) -> read Array? {
