@@ -5,6 +5,8 @@
 // branch's target takes eight bytes, lowest first. Anything else takes one: a register's number, or
 // the position of a case in its type. So add new cases to those types only at the end.
 
+part binary_spec
+
 import ./isa { Address, Instruction, LaneOp, Mask, Program, RegisterNumber, Scalar, Vector }
 import ./lane_set { MaskOp }
 import ./word { BinaryOp, Condition, UnaryOp }
@@ -27,13 +29,23 @@ pub BadBinary is Shown {
 }
 
 pub fn encode(program: Program) -> List<u8> {
+  claim result == program_bytes(program)
+
   var out = copy signature.bytes
   put_word(edit out, program.instructions.size)
-  for instruction in program.instructions { put_instruction(edit out, instruction) }
+  spec header = out
+  for at, instruction in program.instructions {
+    invariant out == header + program.instructions[..at].flat_map(instruction_bytes)
+
+    put_instruction(edit out, instruction)
+  }
+
   out
 }
 
 fn put_instruction(edit out: List<u8>, instruction: Instruction) {
+  claim out == old out + instruction_bytes(instruction)
+
   match instruction {
     :set(to, value) => put_with_word(edit out, [0, to.number], value)
     :scalar(op, to, a, b) => out.extend([1, u8(op), to.number, a.number, b.number])
@@ -58,6 +70,8 @@ fn put_instruction(edit out: List<u8>, instruction: Instruction) {
 }
 
 fn put_lane_op(edit out: List<u8>, operation: LaneOp) {
+  claim out == old out + lane_op_bytes(operation)
+
   match operation {
     :broadcast(to, from) => out.extend([0, to.number, from.number])
     :sequence(to, start) => out.extend([1, to.number, start.number])
@@ -74,6 +88,8 @@ fn put_lane_op(edit out: List<u8>, operation: LaneOp) {
 }
 
 fn put_with_address(edit out: List<u8>, start: [u8], address: Address) {
+  claim out == old out + start + address_bytes(address)
+
   out.extend(start)
   match address {
     :consecutive(base, index) => out.extend([0, base.number, index.number])
@@ -87,10 +103,17 @@ fn put_with_word(edit out: List<u8>, start: [u8], value: Int) {
   put_word(edit out, value)
 }
 
-fn put_word(edit out: List<u8>, value: Int) { out.put_le64(u64.wrap(value)) }
+fn put_word(edit out: List<u8>, value: Int) {
+  claim out == old out + word_bytes(value)
+
+  out.put_le64(u64.wrap(value))
+}
 
 pub fn decode(bytes: [u8]) -> Program fails BadBinary {
   claim never panics
+  claim every saved: Program {
+    if bytes == program_bytes(saved) { succeeds and result == saved }
+  }
 
   if not bytes.starts_with(signature) { fail :wrong_signature }
   var reader = Reader { bytes, offset: signature.size }
@@ -100,7 +123,19 @@ pub fn decode(bytes: [u8]) -> Program fails BadBinary {
   if count > bytes.size { fail :cut_short }
 
   var instructions = List<Instruction>()
-  for _ in 0..Int(count) { instructions.push(reader.instruction()) }
+  for at in 0..Int(count) {
+    invariant every saved: Program {
+      if bytes == program_bytes(saved) {
+        count == saved.instructions.size
+          and instructions == saved.instructions[..at]
+          and reader.offset <= bytes.size
+          and bytes[reader.offset..] == saved.instructions[at..].flat_map(instruction_bytes)
+      }
+    }
+
+    instructions.push(reader.instruction())
+  }
+
   if reader.offset < bytes.size { fail :bad_byte(reader.offset) }
   Program.from_instructions(instructions) else fail :branch_out_of_range
 }
@@ -108,6 +143,12 @@ pub fn decode(bytes: [u8]) -> Program fails BadBinary {
 type Reader { bytes: [u8], offset: Size }
 
 fn Reader.instruction(edit self) -> Instruction fails BadBinary {
+  claim every next: Instruction {
+    if (old self).is_before(instruction_bytes(next)) {
+      succeeds and result == next and @offset == old @offset + instruction_bytes(next).size
+    }
+  }
+
   start = @offset
   match @byte() {
     0 => :set(@scalar(), @word())
@@ -128,6 +169,12 @@ fn Reader.instruction(edit self) -> Instruction fails BadBinary {
 }
 
 fn Reader.lane_op(edit self) -> LaneOp fails BadBinary {
+  claim every next: LaneOp {
+    if (old self).is_before(lane_op_bytes(next)) {
+      succeeds and result == next and @offset == old @offset + lane_op_bytes(next).size
+    }
+  }
+
   start = @offset
   match @byte() {
     0 => :broadcast(@vector(), @scalar())
@@ -145,6 +192,12 @@ fn Reader.lane_op(edit self) -> LaneOp fails BadBinary {
 }
 
 fn Reader.address(edit self) -> Address fails BadBinary {
+  claim every next: Address {
+    if (old self).is_before(address_bytes(next)) {
+      succeeds and result == next and @offset == old @offset + address_bytes(next).size
+    }
+  }
+
   start = @offset
   match @byte() {
     0 => :consecutive(@scalar(), @scalar())
@@ -171,6 +224,12 @@ fn Reader.one_of<T: Copy>(edit self, cases: [T]) -> T {
 fn Reader.target(edit self) -> Size { Size.of(@word()) else fail BadBinary.branch_out_of_range }
 
 fn Reader.word(edit self) -> Int {
+  claim every next: Int {
+    if (old self).is_before(word_bytes(next)) {
+      succeeds and result == next and @offset == old @offset + word_bytes(next).size
+    }
+  }
+
   bits = @bytes.le64(@offset) else fail BadBinary.cut_short
   @offset += 8
   Int.wrap(bits)
