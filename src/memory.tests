@@ -38,3 +38,9 @@ test "an address is named by the nearest array" {
   far = each(0, -1, Int.min_value(), Int.max_value())
   expect memory.describe(far) == "address {far}"
 }
+
+test "arrays are 2^40 cells apart" {
+  var memory = Memory.new()
+  expect memory.add_ints("rain", [1]) == 1 << 40
+  expect memory.add_floats("snow", [2.0]) == 2 << 40
+}

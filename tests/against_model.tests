@@ -1,4 +1,4 @@
-import anywidth { Access, Ending, Job, Machine, Memory, Run, Survey, Trap, m, v, x }
+import anywidth { Access, Ending, Job, Machine, Memory, Run, Survey, Tally, Trap, Usage, m, v, x }
 import random { Rng }
 import ./generator { registers_used }
 import ./model { Cell, Model }
@@ -48,15 +48,29 @@ fn expect_same_state(machine: Machine, plain: Model) {
 fn expect_same_steps(job: Job, take plain: Model) {
   instructions = job.program.instructions
   var machine = Machine.new(job, plain.lanes)
+  var usage = Usage {
+    lanes: plain.lanes,
+    steps: 0,
+    by_instruction: List.filled(instructions.size, Tally {}),
+  }
+
   for _ in 0..80 {
+    (at, used_before) = (plain.next, plain.used_lanes)
     var expected: Ending = :out_of_steps
     plain = plain.after(instructions[plain.next]) catch fault {
       expected = :trapped(Trap { at: plain.next, fault })
       plain
     }
 
+    if expected is not :trapped(_) {
+      usage.steps += 1
+      usage.by_instruction[at].issued += Int(instructions[at] is :masked(_, _))
+      usage.by_instruction[at].used_lanes += plain.used_lanes - used_before
+    }
+
     if plain.next == instructions.size { expected = :halted }
     expect machine.run(1) == expected
+    expect machine.usage == usage
     expect_same_state(machine, plain)
     if expected is not :out_of_steps { return }
   }

@@ -1,15 +1,17 @@
-import anywidth { Builder, Job, Machine, Memory, Trap, x }
+import anywidth { Builder, Job, Machine, Memory, Survey, Trap, x }
 
 // Adds up the numbers from 1 to x0, into x1, in three steps for each.
-fn triangle(n: Int) -> Machine {
+fn triangle_job(n: Int) -> Job {
   var code = Builder.new()
   top = code.label()
   code.place(top)
   code.scalar(:add, x(1), x(1), x(0))
   code.scalar_constant(:subtract, x(0), x(0), 1)
   code.branch(:greater, x(0), x(2), top)
-  Machine.new(Job { program: code.finish(), memory: Memory.new(), arguments: [(x(0), n)] }, 1)
+  Job { program: code.finish(), memory: Memory.new(), arguments: [(x(0), n)] }
 }
+
+fn triangle(n: Int) -> Machine { Machine.new(triangle_job(n), 1) }
 
 test "a loop runs to its end" {
   var machine = triangle(100)
@@ -46,3 +48,13 @@ test "a trap names its instruction, and keeps the work that came before it" {
   expect machine.memory().floats("cells") == [3.0, 9.0]
   expect anywidth.float_from_word(machine.scalar(x(1))) == 3.0
 }
+
+test "there's no limit on steps unless the caller gives one" {
+  var machine = Machine.new(triangle_job(1_000_000), 1)
+  expect machine.run() == :halted and machine.usage.steps == 3_000_000
+
+  survey = Survey.run(triangle_job(1_000_000), [1])
+  expect anywidth.report(survey).lines()[1] == "    1  3,000,000           -  halted"
+}
+
+expect anywidth.word_from_float(-1.5) == Int.wrap(u64(0xbff8_0000_0000_0000))
