@@ -43,6 +43,27 @@ pub inline fn Core.execute(edit self, instruction: Instruction, edit tally: Tall
     fails Fault {
   claim if fails { @looks_like(old self) }
 
+  // A scalar instruction uses the registers that it names.
+  claim if succeeds {
+    before = old @scalars
+    match instruction {
+      :set(to, value) => @scalars[to.number] == value
+      :scalar(op, to, a, b) => @scalars[to.number] == op.apply(before[a.number], before[b.number])
+      :scalar_constant(op, to, a, b) => @scalars[to.number] == op.apply(before[a.number], b)
+      :scalar_unary(op, to, a) => @scalars[to.number] == op.apply(before[a.number])
+      :load_scalar(to, base, offset) =>
+        @memory.get(before[base.number] +% offset) == @scalars[to.number]
+      :store_scalar(from, base, offset) =>
+        @memory.get(before[base.number] +% offset) == before[from.number]
+      :branch(condition, a, b, target) => if condition.holds(before[a.number], before[b.number]) {
+        result == target
+      } else {
+        result is none
+      }
+      else => true
+    }
+  }
+
   // A program that asks what fits, or makes a mask, gets the machine's whole length.
   claim if instruction is :fit(to, wanted) {
     succeeds and @scalars[to.number] == max(0, min((old @scalars)[wanted.number], @lanes))
