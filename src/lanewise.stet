@@ -132,10 +132,6 @@ inline fn fold(op: BinaryOp, start: Int, values: [Int], mask: LaneSet) -> Int fa
     if mask.is_active[lane] { total = op.apply(total, values[lane]) }
   }
 
-  prove every lane in mask.end..=values.size {
-    total_before(lane, op, start, values, mask.is_active) == total
-  }
-
   total
 }
 

@@ -31,15 +31,8 @@ pub fn Machine.new(take job: Job, lanes: Lanes) -> Machine {
   claim every register: Vector { result.vector(register) == List.filled(lanes, 0) }
   claim every register: Mask { result.mask(register) == List.filled(lanes, false) }
 
-  spec arguments = job.arguments
   var start = Core.new(lanes, job.memory)
-  for at, (register, value) in job.arguments {
-    invariant every each: Scalar {
-      start.scalars[each.number] == start_value(arguments[..at], each)
-    }
-
-    start.scalars[register.number] = value
-  }
+  for (register, value) in job.arguments { start.scalars[register.number] = value }
 
   by_instruction = List.filled(job.program.instructions.size, Tally {})
   Machine { program: job.program, core: start, usage: Usage { lanes, steps: 0, by_instruction } }

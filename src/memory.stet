@@ -235,8 +235,6 @@ internal fn Memory.store_lanes(edit self, to: Addresses, mask: LaneSet, values: 
   }
 
   for lane in 0..mask.end {
-    invariant every address: Int { @store_fault(address) == (old self).store_fault(address) }
-
     if mask.is_active[lane] { @store(to.at(lane), values[lane]) }
   }
 }

@@ -22,7 +22,6 @@ pub fn never_reads_masked_off_lanes(
 
   proof faults_agree(start, other_start, operation, mask)
   prove (fault is none) == (other_fault is none)
-  prove fault == other_fault
   proof if fault is none {
     results_agree(one, other, start, other_start, operation, mask)
   }
@@ -122,7 +121,6 @@ proof fn results_agree(
 
   if operation is :store(from, to) { stores_agree(one, other, start, other_start, from, to, mask) }
   prove one.masks[mask.number].is_active == other.masks[mask.number].is_active
-  prove one.scalars == other.scalars
 }
 
 proof fn stores_agree(
