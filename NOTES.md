@@ -16,7 +16,7 @@
 3. A program is flagged as length-dependent only when two runs really differ.
 4. A program is never said to agree at every length if a run differs, traps or doesn't finish.
 5. An instruction that traps changes nothing.
-6. A program that's saved as a binary reads back as the same program.
+6. A program that's saved as a binary reads back as the same program, in later versions too.
 
 ## Other rules that a user would notice
 - Scalars that aren't arguments and all vectors start at 0, and all masks start with no active lane.

@@ -89,24 +89,58 @@ demo/bench.stet times the demo's routines on a grid of 1440 by 720 cells. On one
 stencil takes about 120 ms at 1 lane, 10 ms at 16 and 4 ms at 64.
 
 ## What's proved, and what's only tested
-These are proved for every length, mask and state of the machine, for calls that return:
-- **A masked-off lane never faults.** A vector instruction other than a tentative load traps exactly
-  when one of its active lanes faults.
+The proofs are about calls that return. Only `decode` is proved never to panic, whatever its bytes.
+
+### An instruction
+These are proved for every length, mask and state of the machine:
+- **A masked-off lane never reads.** Change what masked-off lanes hold, and change or unmap any cell
+  that no active lane points to. A vector instruction still gives the same fault, scalars, mask,
+  active lanes, stored cells and lane usage. That's about what a program can see, and not about which
+  bytes the emulator itself touches.
 - **A masked-off lane never writes.** It keeps its value in every vector, and a vector instruction
   changes a cell only by storing an active lane's value at that lane's address.
+- **A masked-off lane never faults.** A vector instruction other than a tentative load traps exactly
+  when one of its active lanes faults, and the trap names the first.
 - **A tentative load traps exactly when its first active lane faults.** Otherwise it loads the active
   lanes before the first fault and no others, and its count and its mask report just those.
 - **An instruction that traps changes no register and no cell.**
-- **A survey's verdict is `:length_dependent` exactly when two of its runs finished and differ.** It's
-  `:agrees` exactly when they all halted with the same memory, at two lengths or more.
+- Each active lane computes and compares as a scalar instruction would, a reduction goes in order, and
+  a store's last active lane at an address wins.
+- `fit`, `mask_first` and `mask_all` use the machine's whole length, and masks are combined and
+  counted lane by lane.
+- A new memory has nothing mapped, and adding an array maps just its cells, with the access that it
+  was given.
 
-It's also proved that `decode` doesn't panic, whatever bytes it's given.
+These are only tested, by examples and by comparing random programs with a plain model after every
+step, at ten lengths:
+- What each operation and condition makes of its words. The proofs share that code, in src/word.stet.
+- When a scalar instruction traps, and that an instruction with no mask leaves the other scalars,
+  masks and cells alone.
+- That `run` takes the instructions in the right order and passes on their faults, and the figures for
+  lane usage.
+
+### A survey
+These are proved for every job, list of lengths and `max_steps`:
+- **There's one run for each length that was asked for, in order,** with the ending, memory and usage
+  that a `Machine` of that length gives by itself. A machine starts with the job's program, memory and
+  arguments, keeps its length, and is out of steps only after exactly `max_steps`.
+- **The verdict is `:length_dependent` exactly when the job finishes differently at two of those
+  lengths.** It's `:agrees` exactly when all the runs halted with the same memory, and `:always_traps`
+  exactly when they all had the same trap, in each case at two lengths or more.
+- Each listed difference names two runs that really differ.
+
+It's only tested that no difference is left out of the list, that each has the right array, cell and
+count, and that the report is right.
+
+### Binaries and Builder
+It's proved that **every program's binary reads back as the same program.**
 
 These are only tested:
-- A masked-off lane is never read: its contents don't affect a result.
-- The other values that instructions compute, which addresses are mapped or read-only, branches, and
-  lane usage. Random programs are compared with a plain model after every step, at ten lengths.
-- A survey starts each run from the same job, and its list of differences and its report are right.
-- Builder adds the right instructions, and a binary reads back as the same program.
+- A binary that was saved earlier keeps its meaning. tests/format.tests has the bytes of every
+  instruction, operation and condition, written out by hand.
+- A damaged binary is refused, unless it's exactly another program's.
+- Each of Builder's calls adds the right instructions, and branches go to their labels.
 
-Some of the emulator's own indexes and counters are checked at run time.
+### Checked at run time
+A caller's mistakes, which NOTES.md lists, are checked on every call, and each is tested to panic.
+Some of the emulator's own indexes and counters are checked at run time too.
