@@ -32,6 +32,31 @@ test "a strip loop panics unless its index, size and count are three different s
   expect panics(() => add_strip_loop(index, size, count)) == is_shared
 }
 
+// Adds a strip loop over x2 elements, whose body takes each strip's size off a scalar.
+fn count_down(remaining: Scalar) {
+  var code = Builder.new()
+  code.for_each_strip(Strip { index: x(0), size: x(1), mask: m(0) }, x(2), (edit body) => {
+    body.scalar(:subtract, remaining, remaining, x(1))
+  })
+}
+
+test "a strip loop panics if its body counts down the loop's own count" {
+  expect not panics(() => count_down(x(3)))
+  expect panics(() => count_down(x(2)))
+}
+
+fn nest(inner: Strip) {
+  var code = Builder.new()
+  code.for_each_strip(Strip { index: x(0), size: x(1), mask: m(0) }, x(2), (edit outer) => {
+    outer.for_each_strip(inner, x(2), (edit _body) => {})
+  })
+}
+
+test "a strip loop panics if one inside it has the same index or size" {
+  (index, size) = (each(x(0), x(3)), each(x(1), x(4)))
+  expect panics(() => nest(Strip { index, size, mask: m(0) })) == (index == x(0) or size == x(1))
+}
+
 test "a register above 31 panics" {
   number = u8(each(0, 31, 32, 255))
   expect panics(() => { _ = x(number) }) == (number > 31)
