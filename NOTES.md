@@ -36,5 +36,5 @@
 - Lane usage counts the lanes that were active as each vector instruction began. A tentative load
   counts only those that it loaded, and an instruction that traps isn't counted, even as a step.
 - A branch to a label that was never placed makes `finish` fail. These mistakes of a caller panic: a
-  register above 31, no lanes, a negative `max_steps`, placing a label twice, and using one scalar
-  for two of a strip loop's index, size and count.
+  register above 31, no lanes, a negative `max_steps`, placing a label twice, using one scalar for
+  two of a strip loop's index, size and count, and writing to one of those in the loop's body.

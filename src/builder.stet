@@ -63,7 +63,9 @@ pub data Strip { index: Scalar, size: Scalar, mask: Mask } where index != size
 pub fn Strip.of(self, base: Scalar) -> Address { :consecutive(base, @index) }
 
 // Adds a loop over `count` elements, which takes as many as fit on each pass. `add_body` adds the
-// instructions for one pass. Those may change the strip's mask, but not its scalars or `count`.
+// instructions for one pass. Those may change the strip's mask. It panics if one writes to the
+// strip's scalars or `count`, since the loop could then skip elements, repeat them or never end.
+// To go on from where a tentative load stopped, write the loop with `label` and `branch`.
 pub fn Builder.for_each_strip<E>(
   edit self,
   strip: Strip,
@@ -80,7 +82,15 @@ pub fn Builder.for_each_strip<E>(
   @scalar(:subtract, strip.size, count, strip.index)
   @fit(strip.size, strip.size)
   @mask_first(strip.mask, strip.size)
+  body_start = @instructions.size
   add_body(edit self)
+  for instruction in @instructions[body_start..] {
+    written = instruction.scalar_written() else continue
+    if [strip.index, strip.size, count].has(written) {
+      panic("a strip loop's body writes to its index, its size or its count")
+    }
+  }
+
   @scalar(:add, strip.index, strip.index, strip.size)
 
   @place(check)

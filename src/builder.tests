@@ -111,3 +111,16 @@ test "a strip loop visits each element once, or else refuses its body" (extra: I
   // An instruction writes to one scalar at most, which takes each of the loop's three roles once.
   expect refusals == 0 or refusals == 3
 }
+
+// Shortening a strip would repeat what the body had already done in the lanes that weren't loaded.
+test "a tentative load can't count into a strip's size" {
+  mask = Mask { number: 0 }
+  strip = Strip { index: a, size: b, mask }
+  load: Instruction =
+    :masked(:load_tentative(Vector { number: 1 }, b, strip.of(scalar_at(4))), mask)
+  sim.allow_panics(1)
+  expect tasks.isolated(() => loop_with(load, strip, scalar_at(3))) fails tasks.StopReport {
+    reason: :panic,
+    ..,
+  }
+}

@@ -90,6 +90,12 @@ pub inline fn Core.execute(edit self, instruction: Instruction, edit tally: Tall
     succeeds and @scalars[to.number] == (old @masks)[mask.number].is_active.count(active => active)
   }
 
+  // Builder relies on this to protect a strip loop's scalars.
+  claim every register: Scalar {
+    instruction.scalar_written() == register
+      or @scalars[register.number] == (old @scalars)[register.number]
+  }
+
   // Only a masked instruction writes to a vector.
   claim instruction is :masked(_, _) or @vectors == old @vectors
 

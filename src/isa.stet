@@ -54,6 +54,16 @@ pub type Address =
   | strided(base: Scalar, stride: Scalar)     // base + n * stride
   | indexed(base: Scalar, indexes: Vector)    // base + indexes[n], for a gather or a scatter
 
+// The one scalar that an instruction may change, if any.
+internal fn Instruction.scalar_written(self) -> Scalar? {
+  match self {
+    :set(to, _) | :scalar(_, to, _, _) | :scalar_constant(_, to, _, _) => to
+    :scalar_unary(_, to, _) | :load_scalar(to, _, _) | :fit(to, _) | :count_active(to, _) => to
+    :masked(:reduce(_, to, _), _) | :masked(:load_tentative(_, to, _), _) => to
+    else => none
+  }
+}
+
 // A program halts when it runs past its last instruction, or branches to there.
 pub type Program { pub readonly instructions: List<Instruction> }
   claim every each in @instructions {
