@@ -69,3 +69,14 @@ test "a report names each kind of fault" {
   expect report(Survey.run(converting, [1])).contains("1: a float doesn't fit in an integer\n")
   expect report(Survey.run(storing, [1])).contains("instruction 0: locked[1] is read-only\n")
 }
+
+test "an array's name can't add lines to a report, or send codes to a terminal" {
+  var job = job_of(9, (edit code) => {
+    code.fit(x(4), x(1))
+    code.store_scalar(x(4), x(5))
+  })
+
+  job.arguments.push((x(5), job.memory.add_ints("rain\r\n\u{1b}[2J", [0])))
+  expect report(Survey.run(job, [1, 2])).lines()[4..]
+    == ["  1 against 2 lanes: rain\u{fffd}\u{fffd}\u{fffd}[2J[0] is 1 against 2 (1 cell differs)"]
+}
