@@ -32,6 +32,7 @@
   reach another array. Two arrays can't share a name.
 - Results are compared by their bits, so a NaN agrees with the same NaN, and -0 differs from 0.
 - Two traps differ if their instructions, their kinds or their addresses do.
+- A report shows each control character in an array's name as U+FFFD.
 - There's no limit on steps unless the caller gives `max_steps`.
 - Lane usage counts the lanes that were active as each vector instruction began. A tentative load
   counts only those that it loaded, and an instruction that traps isn't counted, even as a step.

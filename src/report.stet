@@ -1,5 +1,6 @@
 // Writes a survey out for a person to read.
 
+import printf
 import unicode
 import ./isa { Lanes }
 import ./memory { Array, Memory }
@@ -49,7 +50,7 @@ fn describe(survey: Survey, difference: Difference) -> Text {
   value = describe_cell(array_at(survey, difference.lanes, name), first)
   other = describe_cell(array_at(survey, difference.other_lanes, name), first)
   extent = count.with_noun("cell differs", "cells differ")
-  "{heading}: {name}[{first}] is {value} against {other} ({extent})"
+  "{heading}: {printf.replace_control_chars(name)}[{first}] is {value} against {other} ({extent})"
 }
 
 fn array_at(survey: Survey, lanes: Lanes, name: Str) -> read Array {
