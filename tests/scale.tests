@@ -1,6 +1,8 @@
 // These are large enough that work which grows with the square of a size runs past a test's limit.
 
-import anywidth { Survey, report }
+import anywidth {
+  Builder, Job, Lanes, Memory, Scalar, Strip, Survey, decode, encode, m, report, v, x,
+}
 import ./survey { marking }
 
 const many = 100_000
@@ -9,4 +11,27 @@ test "a job can have an array for each of many weather stations" {
   lines = report(Survey.run(marking(List.filled(many, [true])), [1, 2])).lines()
   expect lines.size == 4 + many
   expect lines.last() == "  1 against 2 lanes: array{many - 1}[0] is 1 against 2 (1 cell differs)"
+}
+
+test "every call keeps up with many arrays, cells, instructions, labels or lengths" {
+  (arrays, cells, loops, lengths) =
+    each((many, 1, 1, 2), (1, many, 1, 2), (1, 1, many / 4, 2), (1, 1, 1, many / 4))
+  var memory = Memory.new(), arguments = List<(Scalar, Int)>()
+  for number in 0..arrays {
+    arguments.push((x(0), memory.add_floats("station {number}", List.filled(cells, F64(number)))))
+  }
+
+  var code = Builder.new()
+  strip = Strip { index: x(1), size: x(2), mask: m(0) }
+  code.set(x(3), cells)
+  for _ in 0..loops {
+    code.for_each_strip(strip, x(3), (edit body) => body.load(v(0), strip.of(x(0)), strip.mask))
+  }
+
+  job = Job { program: decode(encode(code.finish())), memory, arguments }
+  survey = Survey.run(job, List.filled_by(lengths, at => Lanes(1 + at % 4)))
+  expect survey.verdict() == :agrees and report(survey).lines().size == lengths + 2
+  for number in 0..arrays {
+    expect survey.runs[1].memory.floats("station {number}") == List.filled(cells, F64(number))
+  }
 }
