@@ -16,8 +16,12 @@ pub type Format = ints | floats
 
 pub data Array { name: Text, format: Format, access: Access, cells: List<Int> }
 
-pub type Memory { pub readonly arrays: List<Array> }
+pub type Memory { pub readonly arrays: List<Array>, positions: Map<Text, Size> = Map() }
   claim every array in @arrays { array.cells.size < array_spacing }
+  claim every at, array in @arrays { @positions.get(array.name) == at }
+  claim every name, at in @positions { at < @arrays.size and @arrays[at].name == name }
+
+pub Memory is Equal
 
 pub data NameTaken { name: Text }
 
@@ -64,6 +68,7 @@ fn Memory.add(edit self, take array: Array) -> Int {
   }
 
   if @named(array.name) is not none { fail NameTaken { name: array.name } }
+  @positions[array.name] = @arrays.size
   @arrays.push(array)
   @arrays.size * array_spacing
 }
@@ -87,7 +92,9 @@ spec fn Memory.maps_also(self, before: Memory, first: Int, cells: [Int], access:
 }
 
 pub fn Memory.named(self, name: Str) -> read Array? {
-  @arrays.first_where(array => array.name == name)
+  claim result == @arrays.first_where(array => array.name == name)
+
+  @arrays[try @positions.get(name)]
 }
 
 // These two return an array's cells, or none if no array has the name.
