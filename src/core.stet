@@ -41,6 +41,10 @@ pub fn Core.new(lanes: Lanes, take start: Memory) -> Core {
 // Carries out an instruction, and returns its target if it's a branch that's taken.
 pub inline fn Core.execute(edit self, instruction: Instruction, edit tally: Tally) -> Size?
     fails Fault {
+  // The other claims are about calls that return, and would let a masked-off lane crash the
+  // emulator.
+  claim never panics except [Tally.count]
+
   claim if fails { @looks_like(old self) }
 
   // A scalar instruction uses the registers that it names.
@@ -128,8 +132,7 @@ pub inline fn Core.execute(edit self, instruction: Instruction, edit tally: Tall
 
       // A comparison does work in the lanes that it masks off, but a tentative load doesn't.
       used = if operation is :load_tentative(_, _, _) { @masks[mask.number].count } else { offered }
-      tally.issued += 1
-      tally.used_lanes += used
+      tally.count(used)
     }
   }
 

@@ -5,6 +5,12 @@ import ./isa { Lanes }
 // How many vector instructions were carried out, and how many lanes they used between them.
 pub data Tally { issued: Int = 0, used_lanes: Int = 0 }
 
+// Counts one vector instruction.
+internal inline fn Tally.count(edit self, used_lanes: Size) {
+  @issued += 1
+  @used_lanes += used_lanes
+}
+
 // `steps` counts every instruction. `by_instruction` has a tally for each position in the program,
 // which stays at zero for an instruction that doesn't run under a mask.
 pub data Usage { lanes: Lanes, steps: Int, by_instruction: List<Tally> }
