@@ -1,6 +1,6 @@
 // The registers and memory of a running machine, and what each instruction does to them.
 
-part lane_spec, never_reads
+part lane_spec, never_reads, scalar_spec
 
 import ./isa { Address, Instruction, LaneOp, Lanes, Mask, Scalar, Vector, register_count }
 import ./lane_set { LaneSet }
@@ -100,8 +100,31 @@ pub inline fn Core.execute(edit self, instruction: Instruction, edit tally: Tall
       or @scalars[register.number] == (old @scalars)[register.number]
   }
 
-  // Only a masked instruction writes to a vector.
+  // Only a masked instruction writes to a vector, and only a branch has a target.
   claim instruction is :masked(_, _) or @vectors == old @vectors
+  claim if succeeds { instruction is :branch(_, _, _, _) or result is none }
+
+  // Any other instruction traps just when it should, and leaves alone what it doesn't name.
+  claim if instruction is not :masked(_, _) {
+    if fails fault {
+      (old self).scalar_fault(instruction) == fault
+    } else {
+      (old self).scalar_fault(instruction) is none
+    }
+  }
+
+  claim instruction is :masked(_, _) or @keeps_other_masks(old self, instruction)
+  claim instruction is :masked(_, _) or @keeps_other_cells(old self, instruction)
+
+  // Usage counts the lanes that were active at the start, or those that a tentative load loaded.
+  claim if succeeds and instruction is :masked(operation, mask) {
+    masks = if operation is :load_tentative(_, _, _) { @masks } else { old @masks }
+    tally.issued == old tally.issued + 1
+      and tally.used_lanes
+        == old tally.used_lanes + masks[mask.number].is_active.count(active => active)
+  } else {
+    tally == old tally
+  }
 
   match instruction {
     :set(to, value) => @scalars[to.number] = value

@@ -126,6 +126,7 @@ internal inline fn Memory.store_fault(self, address: Int) -> Fault? {
 
 internal fn Memory.store(edit self, address: Int, value: Int) fails Fault {
   claim fails == ((old self).store_fault(address) is not none)
+  claim if fails fault { (old self).store_fault(address) == fault }
   claim if fails { identical(self, old self) } else { @get(address) == value }
   claim every other: Int { other == address or @get(other) == (old self).get(other) }
   claim every other: Int { @store_fault(other) == (old self).store_fault(other) }
