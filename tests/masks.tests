@@ -1,4 +1,4 @@
-import anywidth { Builder, Job, Machine, Memory, m, x }
+import anywidth { Builder, Job, Machine, Memory, m, v, x }
 
 test "a program asks how many elements fit, and masks off the leftovers" {
   (wanted, fitting) = each((Int.min_value(), 0), (0, 0), (3, 3), (4, 4), (Int.max_value(), 4))
@@ -14,4 +14,22 @@ test "a program asks how many elements fit, and masks off the leftovers" {
   expect machine.run() == :halted
   expect machine.scalar(x(1)) == fitting and machine.scalar(x(2)) == 4 - fitting
   expect machine.mask(m(0)) == List.filled_by(4, lane => lane < fitting)
+}
+
+test "a caller sees each of the 32 registers of each kind" {
+  var code = Builder.new()
+  for number in u8(0)..32 {
+    code.set(x(number), number + 1)
+    code.mask_first(m(number), x(number))
+    code.broadcast(v(number), x(number), m(number))
+  }
+
+  var machine = Machine.new(Job { program: code.finish(), memory: Memory.new() }, 33)
+  expect machine.run() == :halted
+  for number in u8(0)..32 {
+    is_active = List.filled_by(33, lane => lane <= number)
+    expect machine.scalar(x(number)) == number + 1 and machine.mask(m(number)) == is_active
+    expect machine.vector(v(number))
+      == is_active.map(active => if active { Int(number) + 1 } else { 0 })
+  }
 }
