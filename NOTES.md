@@ -29,7 +29,8 @@
 - A tentative load with no active lane doesn't trap, and reports 0. One never stops early without a
   fault, as real processors may.
 - Arrays are 2^40 cells apart, so an array has to be smaller than that, and an index that large can
-  reach another array. Two arrays can't share a name.
+  reach another array. There are addresses for 2^23 - 1 arrays, and adding another panics. Two arrays
+  can't share a name.
 - Results are compared by their bits, so a NaN agrees with the same NaN, and -0 differs from 0.
 - Two traps differ if their instructions, their kinds or their addresses do.
 - A report shows each control character in an array's name as U+FFFD.

@@ -18,6 +18,7 @@ pub data Array { name: Text, format: Format, access: Access, cells: List<Int> }
 
 pub type Memory { pub readonly arrays: List<Array>, positions: Map<Text, Size> = Map() }
   claim every array in @arrays { array.cells.size < array_spacing }
+  claim @arrays.size * array_spacing <= Int.max_value()
   claim every at, array in @arrays { @positions.get(array.name) == at }
   claim every name, at in @positions { at < @arrays.size and @arrays[at].name == name }
 
@@ -40,7 +41,9 @@ pub fn Memory.new() -> Memory {
 // Adds an array, and returns the address of its first cell.
 pub fn Memory.add_ints(edit self, name: Str, values: [Int], access: Access = :writable) -> Int
     fails NameTaken {
+  claim fails == (old self).has_name(name)
   claim if succeeds { @maps_also(old self, result, values, access) } else { self == old self }
+  claim if succeeds { @names_also(old self, name, result) }
 
   @add(Array { name, format: :ints, access, cells: copy values })
 }
@@ -48,6 +51,8 @@ pub fn Memory.add_ints(edit self, name: Str, values: [Int], access: Access = :wr
 // Adds an array, and returns the address of its first cell.
 pub fn Memory.add_floats(edit self, name: Str, values: [F64], access: Access = :writable) -> Int
     fails NameTaken {
+  claim fails == (old self).has_name(name)
+  claim if succeeds { @names_also(old self, name, result) }
   claim if succeeds {
     @maps_also(old self, result, values.map(word.from_float), access)
   } else {
@@ -60,7 +65,8 @@ pub fn Memory.add_floats(edit self, name: Str, values: [F64], access: Access = :
 fn Memory.add(edit self, take array: Array) -> Int {
   require array.cells.size < array_spacing  // That's 8 TiB.
 
-  claim fails == any each in old @arrays { each.name == array.name }
+  claim fails == (old self).has_name(array.name)
+  claim if succeeds { @names_also(old self, array.name, result) }
   claim if succeeds {
     @maps_also(old self, result, array.cells, array.access)
   } else {
@@ -91,6 +97,29 @@ spec fn Memory.maps_also(self, before: Memory, first: Int, cells: [Int], access:
   }
 }
 
+spec fn Memory.has_name(self, name: Str) -> Bool {
+  any array in @arrays { array.name == name }
+}
+
+spec fn Memory.address_of(self, name: Str) -> Int? {
+  at = try @positions.get(name)
+  (at + 1) * array_spacing
+}
+
+// True if a name now stands for the address `first`, and every other for what it did before.
+spec fn Memory.names_also(self, before: Memory, name: Str, first: Int) -> Bool {
+  @address_of(name) == first and every other: Text {
+    other == name or @address_of(other) == before.address_of(other)
+  }
+}
+
+// True if these are all the words that a program can load from the array with this name.
+spec fn Memory.holds(self, name: Str, words: [Int]) -> Bool {
+  @address_of(name) is some(first)
+    and @get(first + words.size) is none
+    and every at, value in words { @get(first + at) == value }
+}
+
 pub fn Memory.named(self, name: Str) -> read Array? {
   claim result == @arrays.first_where(array => array.name == name)
 
@@ -98,8 +127,17 @@ pub fn Memory.named(self, name: Str) -> read Array? {
 }
 
 // These two return an array's cells, or none if no array has the name.
-pub fn Memory.ints(self, name: Str) -> List<Int>? { (try @named(name)).cells }
-pub fn Memory.floats(self, name: Str) -> List<F64>? { (try @named(name)).cells.map(word.to_float) }
+pub fn Memory.ints(self, name: Str) -> List<Int>? {
+  claim if result is some(words) { @holds(name, words) } else { not @has_name(name) }
+
+  (try @named(name)).cells
+}
+
+pub fn Memory.floats(self, name: Str) -> List<F64>? {
+  claim identical(result, @ints(name).map(words => words.map(word.to_float)))
+
+  (try @named(name)).cells.map(word.to_float)
+}
 
 // No array starts at 0, so a base register that was never set leads to a fault.
 fn array_index(address: Int) -> Int { (address >> cell_bits) - 1 }
