@@ -46,6 +46,7 @@ pub inline fn Core.execute(edit self, instruction: Instruction, edit tally: Tall
   claim never panics except [Tally.count]
 
   claim if fails { @looks_like(old self) }
+  claim @memory.has_layout_of(old @memory)
 
   // A scalar instruction uses the registers that it names.
   claim if succeeds {
@@ -198,6 +199,7 @@ fn Core.execute_lanes(edit self, operation: LaneOp, mask: Mask) fails Fault {
   }
 
   // What's mapped, and what's writable, stay as they were.
+  claim @memory.has_layout_of(before.memory)
   claim every address: Int {
     @memory.store_fault(address) == before.memory.store_fault(address)
   }

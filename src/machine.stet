@@ -50,6 +50,7 @@ pub fn Machine.run(edit self, max_steps: Int = no_step_limit) -> Ending {
   require max_steps >= 0
 
   claim @core.lanes == old @core.lanes and @program == old @program
+  claim @core.memory.has_layout_of(old @core.memory)
   claim (result is :halted) == (@next == @program.instructions.size)
   claim if result is :trapped(trap) { trap.at == @next }
   claim @usage.steps <= old @usage.steps + max_steps

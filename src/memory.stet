@@ -120,6 +120,19 @@ spec fn Memory.holds(self, name: Str, words: [Int]) -> Bool {
     and every at, value in words { @get(first + at) == value }
 }
 
+// True if two memories can differ only in the values of their cells.
+internal spec fn Memory.has_layout_of(self, other: Memory) -> Bool {
+  @positions == other.positions
+    and @arrays.size == other.arrays.size
+    and every at, array in @arrays {
+      twin = other.arrays[at]
+      array.name == twin.name
+        and array.format == twin.format
+        and array.access == twin.access
+        and array.cells.size == twin.cells.size
+    }
+}
+
 pub fn Memory.named(self, name: Str) -> read Array? {
   claim result == @arrays.first_where(array => array.name == name)
 
@@ -168,6 +181,7 @@ internal fn Memory.store(edit self, address: Int, value: Int) fails Fault {
   claim if fails { identical(self, old self) } else { @get(address) == value }
   claim every other: Int { other == address or @get(other) == (old self).get(other) }
   claim every other: Int { @store_fault(other) == (old self).store_fault(other) }
+  claim @has_layout_of(old self)
 
   if @store_fault(address) is some(fault) { fail fault }
   @arrays[array_index(address)].cells[cell_index(address)] = value
@@ -240,6 +254,7 @@ internal fn Memory.store_lanes(edit self, to: Addresses, mask: LaneSet, values: 
   }
 
   claim if fails { identical(self, old self) }
+  claim @has_layout_of(old self)
   claim every address: Int { @store_fault(address) == (old self).store_fault(address) }
   claim every address: Int {
     @get(address) == (old self).get(address) or any lane, active in mask.is_active {

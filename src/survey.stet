@@ -1,5 +1,7 @@
 // Runs one program at several lengths, and finds the results that depend on the length.
 
+part difference_spec
+
 import ./isa { Lanes, Vector }
 import ./machine { Ending, Job, Machine, no_step_limit }
 import ./memory { Memory }
@@ -10,6 +12,9 @@ import ./usage { Usage }
 pub data Run { lanes: Lanes, ending: Ending, memory: Memory, usage: Usage }
 
 pub type Survey { pub readonly runs: List<Run> }
+  claim every a in @runs {
+    every b in @runs { a.memory.has_layout_of(b.memory) }
+  }
 
 pub type Verdict =
   | agrees            // Every run halted, with the same bits in every cell.
@@ -39,6 +44,7 @@ fn run_once(job: Job, lanes: Lanes, max_steps: Int) -> Run {
   require max_steps >= 0
 
   claim result == run_alone(job, lanes, max_steps)
+  claim result.memory.has_layout_of(job.memory)
 
   var model = Machine.new(job, lanes)
   ending = model.run(max_steps)
@@ -119,24 +125,15 @@ pub proof fn is_flagged_by_real_runs(job: Job, lengths: [Lanes], max_steps: Int)
 // compared with the first run that finished, and arrays with the first that halted.
 pub fn Survey.differences(self) -> List<Difference> {
   claim every difference in result { @bears_out(difference) }
+  claim @has_every_ending(result) and @has_every_array(result)
+  claim result.is_empty() == (@verdict() is not :length_dependent)
 
   @ending_differences() + @cell_differences()
 }
 
-// True if a difference names two runs that really differ, in the way that it says.
-spec fn Survey.bears_out(self, difference: Difference) -> Bool {
-  any a in @runs {
-    any b in @runs {
-      a.lanes == difference.lanes
-        and b.lanes == difference.other_lanes
-        and really_differ(a, b)
-        and (difference.place is :ending) == (a.ending != b.ending)
-    }
-  }
-}
-
 fn Survey.ending_differences(self) -> List<Difference> {
   claim every difference in result { @bears_out(difference) }
+  claim @has_every_ending(result)
 
   reference = @runs.first_where(run => run.is_finished()) else return []
   var found = List<Difference>()
@@ -151,6 +148,7 @@ fn Survey.ending_differences(self) -> List<Difference> {
 
 fn Survey.cell_differences(self) -> List<Difference> {
   claim every difference in result { @bears_out(difference) }
+  claim @has_every_array(result)
 
   reference = @runs.first_where(run => run.ending is :halted) else return []
   var found = List<Difference>()
@@ -170,6 +168,7 @@ fn compare_cells(name: Str, cells: [Int], others: [Int]) -> Place? {
   require cells.size == others.size
 
   claim (result is none) == (cells == others)
+  claim if result is some(place) { describes(place, name, cells, others) }
 
   first = cells.common_prefix(others).size
   if first == cells.size { return none }
