@@ -26,6 +26,7 @@ test "a branch to a label that was never placed is refused" {
   code.place(placed)
   code.jump(lost)
   expect code.finish() fails UnplacedLabel { number: 1 }
+  expect UnplacedLabel { number: 1 }.text() == "a branch goes to label 1, which was never placed"
 }
 
 test "a branch can go to the end of a program, but no further" {

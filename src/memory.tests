@@ -27,6 +27,7 @@ test "a name belongs to one array" {
   var memory = Memory.new()
   _ = memory.add_ints("rain", [1])
   expect memory.add_floats("rain", [2.0]) fails NameTaken { name: "rain" }
+  expect NameTaken { name: "rain" }.text() == "there's already an array named rain"
   expect memory.ints("rain") == [1] and memory.ints("snow") is none
 }
 

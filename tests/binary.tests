@@ -1,4 +1,4 @@
-import anywidth { Builder, Instruction, Program, decode, encode, m, v, x }
+import anywidth { BadBinary, Builder, Instruction, Program, decode, encode, m, v, x }
 import codec
 import random
 import ./generator
@@ -67,4 +67,24 @@ test "a binary with any byte changed is refused, or is exactly another program's
       expect encode(program) == bytes
     }
   }
+}
+
+test "a random binary with a byte changed is refused, or is exactly another program's" (seed: u32) {
+  var rng = random.new(seed)
+  saved = encode(generator.any_program(edit rng, 20))
+  for offset in 0..saved.size {
+    var bytes = copy saved
+    bytes[offset] = u8(rng.below(generator.pick(edit rng, [34, 256])))
+    program = decode(bytes) catch _ { continue }
+    expect encode(program) == bytes
+  }
+}
+
+fn message(problem: BadBinary) -> Text { "{problem}" }
+
+test message {
+  :wrong_signature     => "the binary doesn't start with ANYW1"
+  :cut_short           => "the binary is cut short"
+  :bad_byte(14)        => "the binary has an unexpected byte at offset 14"
+  :branch_out_of_range => "the binary has a branch that leads outside the program"
 }
