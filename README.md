@@ -81,15 +81,18 @@ and `scalar`, `vector`, `mask`, `memory` and `usage` show the machine's state.
 | `:always_traps` | Every run had the same fault at the same instruction |
 | `:inconclusive` | None differ, but a run reached `max_steps`, or there weren't two different lengths |
 
-A verdict is only about the input and the lengths that you tried. Each of `survey.runs` keeps its own
-copy of memory, and its lane usage for every instruction.
+A verdict is only about the input and the lengths that you tried. **Registers aren't compared,** so
+have your program store each of its answers. Give a `max_steps` too, since a program may never end at
+some length. Each of `survey.runs` keeps its own copy of memory, and its lane usage for every
+instruction.
 
 ## Speed
 demo/bench.stet times the demo's routines on a grid of 1440 by 720 cells. On one Xeon core, the
 stencil takes about 120 ms at 1 lane, 10 ms at 16 and 4 ms at 64.
 
 ## What's proved, and what's only tested
-The proofs are about calls that return. Only `decode` is proved never to panic, whatever its bytes.
+It's proved that `decode` never panics, whatever its bytes, and that an instruction never does unless
+a 64-bit usage counter overflows. The other proofs are about calls that return.
 
 ### An instruction
 These are proved for every length, mask and state of the machine:
@@ -108,16 +111,19 @@ These are proved for every length, mask and state of the machine:
   a store's last active lane at an address wins.
 - `fit`, `mask_first` and `mask_all` use the machine's whole length, and masks are combined and
   counted lane by lane.
+- An instruction with no mask traps exactly when it faults, and changes no register or cell but the
+  one that it names.
+- An instruction adds to its usage the lanes that were active, or those that a tentative load loaded.
+- `run(1)` carries out the next instruction, passes on its fault and follows its branch.
 - A new memory has nothing mapped, and adding an array maps just its cells, with the access that it
-  was given.
+  was given. That fails exactly when its name is taken. `ints` and `floats` return all that a program
+  could load from the array with that name.
 
 These are only tested, by examples and by comparing random programs with a plain model after every
 step, at ten lengths:
 - What each operation and condition makes of its words. The proofs share that code, in src/word.stet.
-- When a scalar instruction traps, and that an instruction with no mask leaves the other scalars,
-  masks and cells alone.
-- That `run` takes the instructions in the right order and passes on their faults, and the figures for
-  lane usage.
+- That a longer run does what its single steps do, and the totals and shares of lane usage.
+- That a Machine's `vector`, `mask` and `memory` show the state that the proofs are about.
 
 ### A survey
 These are proved for every job, list of lengths and `max_steps`:
@@ -127,10 +133,12 @@ These are proved for every job, list of lengths and `max_steps`:
 - **The verdict is `:length_dependent` exactly when the job finishes differently at two of those
   lengths.** It's `:agrees` exactly when all the runs halted with the same memory, and `:always_traps`
   exactly when they all had the same trap, in each case at two lengths or more.
-- Each listed difference names two runs that really differ.
+- Each listed difference names two runs that really differ, with the right array, first cell and
+  count. The list has every ending that differs from that of the first run that finished, and every array
+  in which a run that halted differs from the first that did.
 
-It's only tested that no difference is left out of the list, that each has the right array, cell and
-count, and that the report is right.
+It's only tested that the report is right, and that time keeps in step with the size of a job, up to
+100,000 arrays or instructions.
 
 ### Binaries and Builder
 It's proved that **every program's binary reads back as the same program.**
@@ -140,7 +148,9 @@ These are only tested:
   instruction, operation and condition, written out by hand.
 - A damaged binary is refused, unless it's exactly another program's.
 - Each of Builder's calls adds the right instructions, and branches go to their labels.
+- A strip loop visits each element once, or else refuses its body. The test's bodies don't branch.
 
 ### Checked at run time
 A caller's mistakes, which NOTES.md lists, are checked on every call, and each is tested to panic.
+Using a label with another Builder isn't checked.
 Some of the emulator's own indexes and counters are checked at run time too.
