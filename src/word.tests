@@ -51,6 +51,11 @@ test "a float's min and max don't depend on the order of zeros or NaNs" {
   expect on_floats(op, F64.nan(), 1.0).is_nan() and on_floats(op, 1.0, F64.nan()).is_nan()
 }
 
+test "a float's min and max put -0 below 0" {
+  expect from_float(on_floats(:min_float, 0.0, -0.0)) == from_float(-0.0)
+  expect from_float(on_floats(:max_float, 0.0, -0.0)) == from_float(0.0)
+}
+
 test "every NaN that arithmetic makes is the same word" {
   expect UnaryOp.sqrt_float.apply(from_float(-1.0)) == from_float(F64.nan())
   expect BinaryOp.add_float.apply(-1, 0) == from_float(F64.nan())

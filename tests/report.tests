@@ -1,4 +1,4 @@
-import anywidth { Survey, report, x }
+import anywidth { Survey, m, report, v, x }
 import ./survey { job_of, marking, numbering, unmasked_fill }
 
 test "a report shows each run's usage and ending, and then what differs" {
@@ -44,6 +44,17 @@ test "a report says when the runs agree" {
        16     11       62.5%  halted
     The results are the same at each of these lengths.
     """
+}
+
+test "a report rounds lane usage to one decimal" {
+  job = job_of(9_999, (edit code) => {
+    code.mask_first(m(0), x(1))
+    code.broadcast(v(0), x(1), m(0))
+  })
+
+  survey = Survey.run(job, [10_000])
+  expect survey.runs[0].usage.share_used() == 0.9999
+  expect report(survey).lines()[1] == "10000      2      100.0%  halted"
 }
 
 test "a report shows each differing cell as it is in the two runs that it names" {
