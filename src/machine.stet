@@ -2,12 +2,19 @@
 
 import ./core { Core }
 import ./isa { Lanes, Mask, Program, Scalar, Vector }
-import ./memory { Memory }
+import ./memory { Format, Memory }
 import ./usage { Tally, Usage }
 import ./word { Fault }
 
 // A program and its input. Each argument sets a register, and the other registers start at 0.
-pub data Job { program: Program, memory: Memory, arguments: List<(Scalar, Int)> = [] }
+// `result_scalars` lists the scalars that hold its results, each with how a report should show it.
+// One that's listed twice counts once, as it was first listed.
+pub data Job {
+  program: Program,
+  memory: Memory,
+  arguments: List<(Scalar, Int)> = [],
+  result_scalars: List<(Scalar, Format)> = [],
+}
 
 // `at` is the position of the instruction that faulted, counting from 0.
 pub data Trap { at: Size, fault: Fault }

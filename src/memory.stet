@@ -11,7 +11,7 @@ const array_spacing = 1 << cell_bits
 
 pub type Access = writable | read_only
 
-// How a report shows an array's words. The processor ignores it.
+// How a report shows an array's words, or a scalar's. The processor ignores it.
 pub type Format = ints | floats
 
 pub data Array { name: Text, format: Format, access: Access, cells: List<Int> }

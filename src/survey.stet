@@ -2,14 +2,23 @@
 
 part difference_spec
 
-import ./isa { Lanes, Vector }
+import ./isa { Lanes, Scalar, Vector, register_count }
 import ./machine { Ending, Job, Machine, no_step_limit }
 import ./memory { Memory }
 import ./usage { Usage }
 
-// A run's results are its ending and, if it halted, its memory. How much it had stored before a
-// trap, and what it left in registers, vary with the length even in a portable program.
-pub data Run { lanes: Lanes, ending: Ending, memory: Memory, usage: Usage }
+// A run's results are its ending and, if it halted, its memory and `scalars`. How much it had
+// stored before a trap, and what it left in other registers, vary with the length even in a
+// portable program.
+pub data Run {
+  lanes: Lanes,
+  ending: Ending,
+  memory: Memory,
+  usage: Usage,
+
+  // The word in each scalar that the job lists, in the job's order. It's empty unless it halted.
+  scalars: Map<Scalar, Int> = Map(),
+}
 
 pub type Survey { pub readonly runs: List<Run> }
   claim every a in @runs {
@@ -48,7 +57,12 @@ fn run_once(job: Job, lanes: Lanes, max_steps: Int) -> Run {
 
   var model = Machine.new(job, lanes)
   ending = model.run(max_steps)
-  Run { lanes, ending, usage: model.usage, memory: model.into_memory() }
+  var scalars = Map<Scalar, Int>()
+  if ending is :halted {
+    for (register, _) in job.result_scalars { scalars[register] = model.scalar(register) }
+  }
+
+  Run { lanes, ending, scalars, usage: model.usage, memory: model.into_memory() }
 }
 
 // What a caller gets from a Machine, with no survey. Its `lanes` are measured, and not copied from
@@ -61,7 +75,15 @@ fn run_alone(job: Job, lanes: Lanes, max_steps: Int) -> Run {
   var alone = Machine.new(job, lanes)
   ending = alone.run(max_steps)
   length = alone.vector(Vector { number: 0 }).size
-  Run { lanes: length, ending, memory: alone.memory(), usage: alone.usage }
+  var scalars = Map<Scalar, Int>()
+  for number in 0..register_count {
+    register = Scalar { number: u8(number) }
+    if ending is :halted and job.result_scalars.any(listed => listed.0 == register) {
+      scalars[register] = alone.scalar(register)
+    }
+  }
+
+  Run { lanes: length, ending, memory: alone.memory(), usage: alone.usage, scalars }
 }
 
 // A short machine needs more steps for the same work, so running out of them proves nothing.
