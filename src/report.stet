@@ -2,8 +2,8 @@
 
 import printf
 import unicode
-import ./isa { Lanes }
-import ./memory { Array, Memory }
+import ./isa { Lanes, Scalar }
+import ./memory { Format, Memory }
 import ./survey { Difference, Run, Survey, Verdict }
 import ./word { Fault }
 
@@ -46,22 +46,40 @@ fn describe_fault(memory: Memory, fault: Fault) -> Text {
 
 fn describe(survey: Survey, difference: Difference) -> Text {
   heading = "{difference.lanes} against {difference.other_lanes.with_noun("lane", "lanes")}"
-  :cells(name, first, count) = difference.place else return "{heading}: the runs end differently"
-  value = describe_cell(array_at(survey, difference.lanes, name), first)
-  other = describe_cell(array_at(survey, difference.other_lanes, name), first)
-  extent = count.with_noun("cell differs", "cells differ")
-  "{heading}: {printf.replace_control_chars(name)}[{first}] is {value} against {other} ({extent})"
+  (run, other_run) = (run_at(survey, difference.lanes), run_at(survey, difference.other_lanes))
+  match difference.place {
+    :ending => "{heading}: the runs end differently"
+    :cells(name, first, count) => {
+      cell = "{printf.replace_control_chars(name)}[{first}]"
+      (value, other) = (describe_cell(run, name, first), describe_cell(other_run, name, first))
+      extent = count.with_noun("cell differs", "cells differ")
+      "{heading}: {cell} is {value} against {other} ({extent})"
+    }
+    :scalar(register) => {
+      value = describe_scalar(survey, run, register)
+      other = describe_scalar(survey, other_run, register)
+      "{heading}: x{register.number} is {value} against {other}"
+    }
+  }
 }
 
-fn array_at(survey: Survey, lanes: Lanes, name: Str) -> read Array {
-  run = survey.runs.first_where(each => each.lanes == lanes) else panic("a difference names a run")
-  run.memory.named(name) else panic("a difference names an array")
+fn run_at(survey: Survey, lanes: Lanes) -> read Run {
+  survey.runs.first_where(run => run.lanes == lanes) else panic("a difference names a run")
+}
+
+fn describe_cell(run: Run, name: Str, index: Size) -> Text {
+  array = run.memory.named(name) else panic("a difference names an array")
+  describe_word(array.cells[index], array.format)
+}
+
+fn describe_scalar(survey: Survey, run: Run, register: Scalar) -> Text {
+  format = survey.formats.get(register) else panic("a difference names a listed scalar")
+  describe_word(run.scalars.get(register) else panic("its runs halted"), format)
 }
 
 // Words that differ never look the same here, so a NaN shows its bits and a zero its sign.
-fn describe_cell(array: Array, index: Size) -> Text {
-  bits = array.cells[index]
-  if array.format is :ints { return "{bits}" }
+fn describe_word(bits: Int, format: Format) -> Text {
+  if format is :ints { return "{bits}" }
 
   number = word.to_float(bits)
   if number.is_nan() { return "NaN 0x{u64.wrap(bits).hex(16)}" }

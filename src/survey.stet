@@ -4,7 +4,7 @@ part difference_spec
 
 import ./isa { Lanes, Scalar, Vector, register_count }
 import ./machine { Ending, Job, Machine, no_step_limit }
-import ./memory { Memory }
+import ./memory { Format, Memory }
 import ./usage { Usage }
 
 // A run's results are its ending and, if it halted, its memory and `scalars`. How much it had
@@ -20,13 +20,14 @@ pub data Run {
   scalars: Map<Scalar, Int> = Map(),
 }
 
-pub type Survey { pub readonly runs: List<Run> }
+// `formats` says how to show each scalar that the job lists.
+pub type Survey { pub readonly runs: List<Run>, pub readonly formats: Map<Scalar, Format> }
   claim every a in @runs {
     every b in @runs { a.memory.has_layout_of(b.memory) }
   }
 
 pub type Verdict =
-  | agrees            // Every run halted, with the same bits in every cell.
+  | agrees            // Every run halted, with the same bits in every cell and listed scalar.
   | length_dependent  // Two runs finished, with different results.
   | always_traps      // Every run ended in the same trap.
   | inconclusive      // None differ, but a run was out of steps, or there weren't two lengths.
@@ -35,7 +36,7 @@ pub type Verdict =
 pub data Difference { lanes: Lanes, other_lanes: Lanes, place: Place }
 
 // For an array, `first` is the index of the first cell that differs, and `count` is how many do.
-pub type Place = ending | cells(array: Text, first: Size, count: Size)
+pub type Place = ending | cells(array: Text, first: Size, count: Size) | scalar(Scalar)
 
 // Runs a job once at each length, each time from the same start and with `max_steps` to spend.
 pub fn Survey.run(job: Job, lengths: [Lanes], max_steps: Int = no_step_limit) -> Survey {
@@ -46,7 +47,12 @@ pub fn Survey.run(job: Job, lengths: [Lanes], max_steps: Int = no_step_limit) ->
     run.lanes == lengths[at] and run == run_alone(job, lengths[at], max_steps)
   }
 
-  Survey { runs: lengths.map(lanes => run_once(job, lanes, max_steps)) }
+  var formats = Map<Scalar, Format>()
+  for (register, format) in job.result_scalars {
+    if not formats.has(register) { formats[register] = format }
+  }
+
+  Survey { runs: lengths.map(lanes => run_once(job, lanes, max_steps)), formats }
 }
 
 fn run_once(job: Job, lanes: Lanes, max_steps: Int) -> Run {
@@ -90,13 +96,14 @@ fn run_alone(job: Job, lanes: Lanes, max_steps: Int) -> Run {
 fn Run.is_finished(self) -> Bool { @ending is not :out_of_steps }
 
 fn Run.has_same_results(self, other: Run) -> Bool {
-  @ending == other.ending and (@ending is not :halted or @memory == other.memory)
+  @ending == other.ending
+    and (@ending is not :halted or (@memory == other.memory and @scalars == other.scalars))
 }
 
 spec fn really_differ(a: Run, b: Run) -> Bool {
   match (a.ending, b.ending) {
     (:out_of_steps, _) | (_, :out_of_steps) => false
-    (:halted, :halted) => a.memory != b.memory
+    (:halted, :halted) => a.memory != b.memory or a.scalars != b.scalars
     (:trapped(one), :trapped(other)) => one != other
     else => true
   }
@@ -144,13 +151,13 @@ pub proof fn is_flagged_by_real_runs(job: Job, lengths: [Lanes], max_steps: Int)
 }
 
 // Lists the evidence for a verdict of `:length_dependent`, and is empty for any other. Endings are
-// compared with the first run that finished, and arrays with the first that halted.
+// compared with the first run that finished, and arrays and scalars with the first that halted.
 pub fn Survey.differences(self) -> List<Difference> {
   claim every difference in result { @bears_out(difference) }
   claim @has_every_ending(result) and @has_every_array(result)
   claim result.is_empty() == (@verdict() is not :length_dependent)
 
-  @ending_differences() + @cell_differences()
+  @ending_differences() + @cell_differences() + @scalar_differences()
 }
 
 fn Survey.ending_differences(self) -> List<Difference> {
@@ -198,4 +205,19 @@ fn compare_cells(name: Str, cells: [Int], others: [Int]) -> Place? {
   var count: Size = 0
   for at in first..cells.size { count += Int(cells[at] != others[at]) }
   :cells(name, first, count)
+}
+
+fn Survey.scalar_differences(self) -> List<Difference> {
+  reference = @runs.first_where(run => run.ending is :halted) else return []
+  var found = List<Difference>()
+  for run in @runs {
+    for register, value in run.scalars {
+      if reference.scalars.get(register) != value {
+        place = Place.scalar(register)
+        found.push(Difference { lanes: reference.lanes, other_lanes: run.lanes, place })
+      }
+    }
+  }
+
+  found
 }
