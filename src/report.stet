@@ -16,7 +16,14 @@ pub fn text(survey: Survey) -> Text {
 
   var out = unicode.format_table(rows, [:right, :right, :right, :left])
   out.add(describe_verdict(survey.verdict()))
-  for difference in survey.differences() { out.add("\n  {describe(survey, difference)}") }
+
+  // A search for each difference's runs would take time that grows with the square of their number.
+  var positions = Map<Lanes, Size>()
+  for at, run in survey.runs { positions[run.lanes] = at }
+  for difference in survey.differences() {
+    out.add("\n  {describe(survey, positions, difference)}")
+  }
+
   out
 }
 
@@ -44,9 +51,10 @@ fn describe_fault(memory: Memory, fault: Fault) -> Text {
   }
 }
 
-fn describe(survey: Survey, difference: Difference) -> Text {
+fn describe(survey: Survey, positions: Map<Lanes, Size>, difference: Difference) -> Text {
   heading = "{difference.lanes} against {difference.other_lanes.with_noun("lane", "lanes")}"
-  (run, other_run) = (run_at(survey, difference.lanes), run_at(survey, difference.other_lanes))
+  run = run_at(survey, positions, difference.lanes)
+  other_run = run_at(survey, positions, difference.other_lanes)
   match difference.place {
     :ending => "{heading}: the runs end differently"
     :cells(name, first, count) => {
@@ -63,8 +71,8 @@ fn describe(survey: Survey, difference: Difference) -> Text {
   }
 }
 
-fn run_at(survey: Survey, lanes: Lanes) -> read Run {
-  survey.runs.first_where(run => run.lanes == lanes) else panic("a difference names a run")
+fn run_at(survey: Survey, positions: Map<Lanes, Size>, lanes: Lanes) -> read Run {
+  survey.runs[positions.get(lanes) else panic("a difference names a run")]
 }
 
 fn describe_cell(run: Run, name: Str, index: Size) -> Text {

@@ -1,7 +1,7 @@
 // These are large enough that work which grows with the square of a size runs past a test's limit.
 
 import anywidth {
-  Builder, Job, Lanes, Memory, Scalar, Strip, Survey, decode, encode, m, report, v, x,
+  Builder, Format, Job, Lanes, Memory, Scalar, Strip, Survey, decode, encode, m, report, v, x,
 }
 import ./survey { marking }
 
@@ -34,4 +34,21 @@ test "every call keeps up with many arrays, cells, instructions, labels or lengt
   for number in 0..arrays {
     expect survey.runs[1].memory.floats("station {number}") == List.filled(cells, F64(number))
   }
+}
+
+test "a report keeps up with many runs that differ in every scalar" {
+  var code = Builder.new()
+  registers = List.filled_by(32, number => x(u8(number)))
+  for register in registers { code.fit(register, x(0)) }
+  job = Job {
+    program: code.finish(),
+    memory: Memory.new(),
+    arguments: [(x(0), 8)],
+    result_scalars: registers.map(register => (register, Format.ints)),
+  }
+
+  half = many / 10
+  lines = report(Survey.run(job, List.filled(half, Lanes(1)) + List.filled(half, Lanes(2)))).lines()
+  expect lines.size == 2 + 2 * half + 32 * half
+  expect lines.last() == "  1 against 2 lanes: x31 is 1 against 2"
 }
