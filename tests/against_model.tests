@@ -1,4 +1,7 @@
-import anywidth { Access, Ending, Job, Machine, Memory, Run, Survey, Tally, Trap, Usage, m, v, x }
+import anywidth {
+  Access, Difference, Ending, Format, Job, Lanes, Machine, Memory, Run, Scalar, Survey, Tally, Trap,
+  Usage, m, v, x,
+}
 import random { Rng }
 import ./generator { registers_used }
 import ./model { Cell, Model }
@@ -96,4 +99,56 @@ test "one long run of a random program ends as its single steps do" (seed: u32) 
 
   expect Survey.run(job, [lanes], max_steps).runs
     == [Run { lanes, ending, memory: machine.memory(), usage: machine.usage }]
+}
+
+// All the scalars that a model of this length halts with, or none if it doesn't halt in time.
+fn halts_with(job: Job, start: Model, lanes: Int, max_steps: Int) -> List<Int>? {
+  var plain = Model { ..start, lanes, vectors: List.filled(registers_used, List.filled(lanes, 0)) }
+  for _ in 0..max_steps {
+    instruction = job.program.instructions.get(plain.next) else break
+    plain = plain.after(instruction) catch _ { return none }
+  }
+
+  if plain.next == job.program.instructions.size { plain.scalars } else { none }
+}
+
+fn expect_same_scalars(job: Job, start: Model, lengths: [Lanes]) {
+  var listed = List<Scalar>()
+  for (register, _) in job.result_scalars { listed.push_unique(register) }
+
+  survey = Survey.run(job, lengths, max_steps: 30)
+  unlisted = Survey.run(Job { ..job, result_scalars: [] }, lengths, max_steps: 30)
+  var expected = unlisted.differences(), halted = List<(Lanes, List<Int>)>()
+  for at, lanes in lengths {
+    found = survey.runs[at].scalars
+    words = halts_with(job, start, lanes, max_steps: 30) else {
+      expect found.is_empty()
+      continue
+    }
+
+    expect found.keys() == listed and found.values() == listed.map(each => words[each.number])
+    halted.push((lanes, words))
+    (first_lanes, first_words) = halted[0]
+    for register in listed.filter(each => words[each.number] != first_words[each.number]) {
+      expected.push(Difference { lanes: first_lanes, other_lanes: lanes, place: :scalar(register) })
+    }
+  }
+
+  expect survey.differences() == expected
+  expect survey.verdict()
+    == if expected.is_empty() { unlisted.verdict() } else { :length_dependent }
+}
+
+test "a random job's listed scalars, and their differences, are a plain model's" (seed: u32) {
+  var rng = random.new(seed)
+  for _ in 0..20 {
+    (long_job, start) = any_start(edit rng, 1)
+    result_scalars = List.filled_by(rng.below(10), _ => {
+      (x(u8(rng.below(registers_used))), generator.pick(edit rng, Format.all))
+    })
+
+    // A short program is likelier to halt.
+    job = Job { ..long_job, program: generator.any_program(edit rng, 8), result_scalars }
+    expect_same_scalars(job, start, List.filled_by(rng.below(6), _ => Lanes(1 + rng.below(8))))
+  }
 }
