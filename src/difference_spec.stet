@@ -10,9 +10,13 @@ spec fn Survey.bears_out(self, difference: Difference) -> Bool {
         and b.lanes == difference.other_lanes
         and really_differ(a, b)
         and (difference.place is :ending) == (a.ending != b.ending)
-        and (difference.place is :ending or any at, array in a.memory.arrays {
-          describes(difference.place, array.name, array.cells, b.memory.arrays[at].cells)
-        })
+        and match difference.place {
+          :ending => true
+          :cells(_, _, _) => any at, array in a.memory.arrays {
+            describes(difference.place, array.name, array.cells, b.memory.arrays[at].cells)
+          }
+          :scalar(register) => differ_in(a, b, register)
+        }
     }
   }
 }
@@ -26,6 +30,11 @@ spec fn describes(place: Place, name: Str, cells: [Int], others: [Int]) -> Bool 
     and cells[..first] == others[..first]
     and cells[first] != others[first]
     and count == range_list(0, cells.size).count(at => cells[at] != others[at])
+}
+
+// True if two runs both have a value for a scalar, and its bits aren't the same.
+spec fn differ_in(a: Run, b: Run, register: Scalar) -> Bool {
+  a.scalars.get(register) is some(one) and b.scalars.get(register) is some(other) and one != other
 }
 
 // True if a list has each run that ended otherwise than the first that finished.
@@ -55,4 +64,17 @@ spec fn is_same_or_listed(found: [Difference], a: Run, b: Run, at: Int) -> Bool 
       and each.other_lanes == b.lanes
       and describes(each.place, array.name, array.cells, others)
   }
+}
+
+// True if a list has each scalar in which a run that halted differs from the first that did.
+spec fn Survey.has_every_scalar(self, found: [Difference]) -> Bool {
+  first = @runs.first_where(run => run.ending is :halted) else return true
+  every run in @runs {
+    every register: Scalar { is_scalar_same_or_listed(found, first, run, register) }
+  }
+}
+
+spec fn is_scalar_same_or_listed(found: [Difference], a: Run, b: Run, register: Scalar) -> Bool {
+  not differ_in(a, b, register)
+    or found.has(Difference { lanes: a.lanes, other_lanes: b.lanes, place: :scalar(register) })
 }

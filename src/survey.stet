@@ -25,6 +25,11 @@ pub type Survey { pub readonly runs: List<Run>, pub readonly formats: Map<Scalar
   claim every a in @runs {
     every b in @runs { a.memory.has_layout_of(b.memory) }
   }
+  claim every run in @runs {
+    every register: Scalar {
+      run.scalars.has(register) == (run.ending is :halted and @formats.has(register))
+    }
+  }
 
 pub type Verdict =
   | agrees            // Every run halted, with the same bits in every cell and listed scalar.
@@ -47,6 +52,11 @@ pub fn Survey.run(job: Job, lengths: [Lanes], max_steps: Int = no_step_limit) ->
     run.lanes == lengths[at] and run == run_alone(job, lengths[at], max_steps)
   }
 
+  claim every register: Scalar {
+    result.formats.get(register)
+      == job.result_scalars.first_where(listed => listed.0 == register).map(listed => listed.1)
+  }
+
   var formats = Map<Scalar, Format>()
   for (register, format) in job.result_scalars {
     if not formats.has(register) { formats[register] = format }
@@ -61,11 +71,20 @@ fn run_once(job: Job, lanes: Lanes, max_steps: Int) -> Run {
   claim result == run_alone(job, lanes, max_steps)
   claim result.memory.has_layout_of(job.memory)
 
+  // A scalar that isn't listed, or whose run didn't halt, can't flag a job, since it isn't kept.
+  claim every register: Scalar {
+    result.scalars.has(register) == (result.ending is :halted and lists(job, register))
+  }
+
   var model = Machine.new(job, lanes)
   ending = model.run(max_steps)
   var scalars = Map<Scalar, Int>()
   if ending is :halted {
     for (register, _) in job.result_scalars { scalars[register] = model.scalar(register) }
+  }
+
+  prove every register: Scalar {
+    if scalars.has(register) { scalars.get(register) == model.scalar(register) }
   }
 
   Run { lanes, ending, scalars, usage: model.usage, memory: model.into_memory() }
@@ -81,15 +100,41 @@ fn run_alone(job: Job, lanes: Lanes, max_steps: Int) -> Run {
   var alone = Machine.new(job, lanes)
   ending = alone.run(max_steps)
   length = alone.vector(Vector { number: 0 }).size
+  scalars = if ending is :halted { listed_in(job, alone) } else { Map() }
+  Run { lanes: length, ending, memory: alone.memory(), usage: alone.usage, scalars }
+}
+
+// For `run_alone`: goes through all of a machine's scalars, and keeps those that the job lists.
+fn listed_in(job: Job, alone: Machine) -> Map<Scalar, Int> {
+  claim every register: Scalar {
+    if lists(job, register) {
+      result.get(register) == alone.scalar(register)
+    } else {
+      not result.has(register)
+    }
+  }
+
   var scalars = Map<Scalar, Int>()
   for number in 0..register_count {
+    invariant every each: Scalar {
+      if each.number < number and lists(job, each) {
+        scalars.get(each) == alone.scalar(each)
+      } else {
+        not scalars.has(each)
+      }
+    }
+
     register = Scalar { number: u8(number) }
-    if ending is :halted and job.result_scalars.any(listed => listed.0 == register) {
+    if job.result_scalars.any(listed => listed.0 == register) {
       scalars[register] = alone.scalar(register)
     }
   }
 
-  Run { lanes: length, ending, memory: alone.memory(), usage: alone.usage, scalars }
+  scalars
+}
+
+spec fn lists(job: Job, register: Scalar) -> Bool {
+  any listed in job.result_scalars { listed.0 == register }
 }
 
 // A short machine needs more steps for the same work, so running out of them proves nothing.
@@ -103,7 +148,7 @@ fn Run.has_same_results(self, other: Run) -> Bool {
 spec fn really_differ(a: Run, b: Run) -> Bool {
   match (a.ending, b.ending) {
     (:out_of_steps, _) | (_, :out_of_steps) => false
-    (:halted, :halted) => a.memory != b.memory or a.scalars != b.scalars
+    (:halted, :halted) => a.memory != b.memory or any register: Scalar { differ_in(a, b, register) }
     (:trapped(one), :trapped(other)) => one != other
     else => true
   }
@@ -118,7 +163,10 @@ pub fn Survey.verdict(self) -> Verdict {
   claim (result is :agrees)
     == ((any a in @runs {
       any b in @runs { a.lanes != b.lanes }
-    }) and (every run in @runs { run.ending is :halted and run.memory == @runs[0].memory }))
+    })
+      and (every run in @runs {
+        run.ending is :halted and run.memory == @runs[0].memory and run.scalars == @runs[0].scalars
+      }))
 
   claim (result is :always_traps)
     == ((any a in @runs {
@@ -148,13 +196,32 @@ pub proof fn is_flagged_by_real_runs(job: Job, lengths: [Lanes], max_steps: Int)
       }
     }
   }
+
+  if Survey.run(job, lengths, max_steps) returns survey
+      and every lanes in lengths { run_alone(job, lanes, max_steps) returns _ } {
+    prove every at, run in survey.runs { run == run_alone(job, lengths[at], max_steps) }
+    prove every at, run in survey.runs {
+      every register: Scalar {
+        run.scalars.get(register) == run_alone(job, lengths[at], max_steps).scalars.get(register)
+      }
+    }
+
+    prove every i, a in survey.runs {
+      every j, b in survey.runs {
+        really_differ(a, b) == really_differ(
+          run_alone(job, lengths[i], max_steps),
+          run_alone(job, lengths[j], max_steps),
+        )
+      }
+    }
+  }
 }
 
 // Lists the evidence for a verdict of `:length_dependent`, and is empty for any other. Endings are
 // compared with the first run that finished, and arrays and scalars with the first that halted.
 pub fn Survey.differences(self) -> List<Difference> {
   claim every difference in result { @bears_out(difference) }
-  claim @has_every_ending(result) and @has_every_array(result)
+  claim @has_every_ending(result) and @has_every_array(result) and @has_every_scalar(result)
   claim result.is_empty() == (@verdict() is not :length_dependent)
 
   @ending_differences() + @cell_differences() + @scalar_differences()
@@ -208,11 +275,27 @@ fn compare_cells(name: Str, cells: [Int], others: [Int]) -> Place? {
 }
 
 fn Survey.scalar_differences(self) -> List<Difference> {
+  claim every difference in result { @bears_out(difference) }
+  claim @has_every_scalar(result)
+
   reference = @runs.first_where(run => run.ending is :halted) else return []
   var found = List<Difference>()
-  for run in @runs {
+  for at, run in @runs {
+    invariant every earlier in @runs[..at] {
+      every each: Scalar { is_scalar_same_or_listed(found, reference, earlier, each) }
+    }
+
     for register, value in run.scalars {
+      invariant every earlier in @runs[..at] {
+        every each: Scalar { is_scalar_same_or_listed(found, reference, earlier, each) }
+      }
+
+      invariant every each: Scalar {
+        _rest.has(each) or is_scalar_same_or_listed(found, reference, run, each)
+      }
+
       if reference.scalars.get(register) != value {
+        prove differ_in(reference, run, register)
         place = Place.scalar(register)
         found.push(Difference { lanes: reference.lanes, other_lanes: run.lanes, place })
       }
