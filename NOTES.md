@@ -1,7 +1,10 @@
 # Notes
 
 ## Open questions about the spec
-None.
+- **Does "builds as it is" cover a caller that matches on every case of `Place`?** We say no. A
+  difference names its scalar by a new case, `:scalar`, so a `match` with no `else` needs one more arm,
+  even if its jobs list nothing. The alternative is to pass a scalar off as an array or an ending,
+  which would mislead code that reads the differences.
 
 ## Rules that must always hold
 1. A masked-off lane never reads, writes or faults.

@@ -76,15 +76,31 @@ and `scalar`, `vector`, `mask`, `memory` and `usage` show the machine's state.
 ## Verdicts
 | `survey.verdict()` | Meaning |
 |-|-|
-| `:agrees` | Every run halted, with the same bits in every cell |
-| `:length_dependent` | Two runs ended differently, or halted with different memory. `survey.differences()` says where |
+| `:agrees` | Every run halted, with the same bits in every cell and listed scalar |
+| `:length_dependent` | Two runs ended differently, or halted with different memory or listed scalars. `survey.differences()` says where |
 | `:always_traps` | Every run had the same fault at the same instruction |
 | `:inconclusive` | None differ, but a run reached `max_steps`, or there weren't two different lengths |
 
-A verdict is only about the input and the lengths that you tried. **Registers aren't compared,** so
-have your program store each of its answers. Give a `max_steps` too, since a program may never end at
-some length. Each of `survey.runs` keeps its own copy of memory, and its lane usage for every
-instruction.
+A verdict is only about the input and the lengths that you tried. Give a `max_steps`, since a program
+may never end at some length. Each of `survey.runs` keeps its own copy of memory, and its lane usage
+for every instruction.
+
+### Results in scalars
+If a program leaves an answer in a scalar, as a reduction does, list it in the job's `result_scalars`.
+**No other register is compared,** so an answer that's neither listed nor stored isn't checked.
+
+```stet
+total = x(2)
+job = Job { program, memory, arguments, result_scalars: [(total, :floats)] }
+survey = Survey.run(job, [1, 2, 4], max_steps: 1_000_000)
+for run in survey.runs {
+  bits = run.scalars.get(total) else continue  // A run that didn't halt has none.
+  Console.print("{run.lanes}: {anywidth.float_from_word(bits)}")
+}
+```
+
+Scalars are compared by their bits. `:ints` or `:floats` only says how a report shows one, as in
+`1 against 2 lanes: x2 is 0.25 against 0.75`. That difference's `place` is `:scalar(x(2))`.
 
 ## Speed
 demo/bench.stet times the demo's routines on a grid of 1440 by 720 cells. On one Xeon core, the
@@ -130,15 +146,18 @@ These are proved for every job, list of lengths and `max_steps`:
 - **There's one run for each length that was asked for, in order,** with the ending, memory and usage
   that a `Machine` of that length gives by itself. A machine starts with the job's program, memory and
   arguments, keeps its length, and is out of steps only after exactly `max_steps`.
+- **A run that halted has just the scalars that its job lists,** each with the value that such a
+  machine halts with. Any other run has none.
 - **The verdict is `:length_dependent` exactly when the job finishes differently at two of those
-  lengths.** It's `:agrees` exactly when all the runs halted with the same memory, and `:always_traps`
-  exactly when they all had the same trap, in each case at two lengths or more.
+  lengths.** It's `:agrees` exactly when all the runs halted with the same memory and listed scalars,
+  and `:always_traps` exactly when they all had the same trap, in each case at two lengths or more.
 - Each listed difference names two runs that really differ, with the right array, first cell and
-  count. The list has every ending that differs from that of the first run that finished, and every array
-  in which a run that halted differs from the first that did.
+  count, or a scalar in which they differ. The list has every ending that differs from that of the
+  first run that finished, and every array and listed scalar in which a run that halted differs from
+  the first that did.
 
-It's only tested that the report is right, and that time keeps in step with the size of a job, up to
-100,000 arrays or instructions.
+It's only tested that the differences come in order and once each, that the report is right, and that
+time keeps in step with the size of a job, up to 100,000 arrays or instructions.
 
 ### Binaries and Builder
 It's proved that **every program's binary reads back as the same program.**
