@@ -1,10 +1,14 @@
 # Notes
 
 ## Open questions about the spec
-- **Does "builds as it is" cover a caller that matches on every case of `Place`?** We say no. A
-  difference names its scalar by a new case, `:scalar`, so a `match` with no `else` needs one more arm,
-  even if its jobs list nothing. The alternative is to pass a scalar off as an array or an ending,
-  which would mislead code that reads the differences.
+- **Do a cell's limits allow one distance for all the runs, or one for each pair?** We say one, from
+  the cell's lowest and highest values, as the ticket's rule for cells does. So adding a length can
+  turn a failure into a pass, if a relative limit is over 1 and the signs differ. With relative 1.5,
+  -1 and 1 are outside, but -1, 1 and 10 are within. Refusing such limits would prevent that.
+- **Does "today's callers build unchanged" cover a pattern that lists every field of a `Survey`?** We
+  say no. A survey with no runs needs a private field to know its job's arrays, so the pattern
+  `Survey { runs, formats }` needs a `..`. The alternative is to make callers pass the job to an
+  assessment too, and they could pass the wrong one.
 
 ## Rules that must always hold
 1. A masked-off lane never reads, writes or faults.
@@ -18,6 +22,10 @@
 7. A listed scalar has the value that a machine of that length halts with, when it runs the job by
    itself.
 8. The differences leave out no listed scalar that differs, and name none that doesn't.
+9. An assessment never passes if a run trapped or didn't finish, or if any two runs are further apart
+   in any cell than its tolerance allows.
+10. A result is called outside only when two runs that halted really are too far apart in it.
+11. With no tolerances, an assessment passes exactly when its survey agrees.
 
 ## Other rules that a user would notice
 - Scalars that aren't arguments and all vectors start at 0, and all masks start with no active lane.
@@ -44,6 +52,19 @@
 - The differences have an entry for each listed scalar in which a run that halted differs from the
   first that halted. These follow all those for endings and arrays, in the order of the runs, and
   within a run in the job's order. A report writes their values as it does an array's cells.
+- A list of tolerances is refused for the first one that names no result of the job, names one again,
+  gives limits to integers, or has a negative, infinite or NaN limit. The reasons are tried in that
+  order, even if there are no runs. A limit of -0 counts as 0.
+- An assessment compares all the runs that halted, together. In finding a cell's lowest and highest
+  values, -0 is below 0, and NaNs are above infinity, ordered by their bits, unsigned. Each value comes
+  with the length of the first halted run that has it.
+- The spread of integers is exact. That of floats is infinite if either is infinite or NaN, or if the
+  subtraction overflows, and no limits allow an infinite spread.
+- An assessment has a finding for each result with a differing cell, whatever its outcome: arrays in
+  memory's order, then scalars in the job's. An ignored result has no cells outside.
+- A finding's worst cell has the largest spread among those outside or, if none is, among those that
+  differ. Ties go to the lowest index.
+- An assessment's time keeps in step with the number of runs times the number of cells.
 - A report rounds lane usage to one decimal, so 99.99% shows as 100.0%.
 - A report shows each control character in an array's name as U+FFFD.
 - A machine takes about 300 bytes for each lane. Running out of memory stops the caller's program.
