@@ -11,6 +11,7 @@ import ./src/machine
 import ./src/memory
 import ./src/report as reporting
 import ./src/survey
+import ./src/tolerance
 import ./src/usage
 import ./src/word
 
@@ -54,6 +55,12 @@ pub type Run = survey.Run
 pub type Verdict = survey.Verdict
 pub type Difference = survey.Difference
 pub type Place = survey.Place
+pub type Subject = survey.Subject
+
+pub type Tolerance = tolerance.Tolerance
+pub type Allowance = tolerance.Allowance
+pub type BadTolerance = tolerance.BadTolerance
+pub type Refusal = tolerance.Refusal
 
 // These name the registers, as in x(0) or m(31).
 pub fn x(number: RegisterNumber) -> Scalar { Scalar { number } }

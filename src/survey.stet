@@ -2,6 +2,7 @@
 
 part difference_spec
 
+import printf
 import ./isa { Lanes, Scalar, Vector, register_count }
 import ./machine { Ending, Job, Machine, no_step_limit }
 import ./memory { Format, Memory }
@@ -21,7 +22,13 @@ pub data Run {
 }
 
 // `formats` says how to show each scalar that the job lists.
-pub type Survey { pub readonly runs: List<Run>, pub readonly formats: Map<Scalar, Format> }
+pub type Survey {
+  pub readonly runs: List<Run>,
+  pub readonly formats: Map<Scalar, Format>,
+
+  // The format of each of the job's arrays. It's only filled in if there's no run's memory to ask.
+  arrays_if_no_runs: Map<Text, Format>,
+}
   claim every a in @runs {
     every b in @runs { a.memory.has_layout_of(b.memory) }
   }
@@ -30,6 +37,20 @@ pub type Survey { pub readonly runs: List<Run>, pub readonly formats: Map<Scalar
       run.scalars.has(register) == (run.ending is :halted and @formats.has(register))
     }
   }
+
+pub Survey is Equal
+
+// Names one of a job's results: an array, or a scalar that it lists.
+pub type Subject = array(Text) | scalar(Scalar)
+
+pub Subject is Shown {
+  fn text(self) -> Text {
+    match self {
+      :array(name) => printf.replace_control_chars(name)
+      :scalar(register) => "x{register.number}"
+    }
+  }
+}
 
 pub type Verdict =
   | agrees            // Every run halted, with the same bits in every cell and listed scalar.
@@ -62,7 +83,21 @@ pub fn Survey.run(job: Job, lengths: [Lanes], max_steps: Int = no_step_limit) ->
     if not formats.has(register) { formats[register] = format }
   }
 
-  Survey { runs: lengths.map(lanes => run_once(job, lanes, max_steps)), formats }
+  var arrays_if_no_runs = Map<Text, Format>()
+  if lengths.is_empty() {
+    for array in job.memory.arrays { arrays_if_no_runs[array.name] = array.format }
+  }
+
+  Survey { runs: lengths.map(lanes => run_once(job, lanes, max_steps)), formats, arrays_if_no_runs }
+}
+
+// Says whether a result holds integers or floats, or returns none if the job has no such result.
+internal fn Survey.format_of(self, subject: Subject) -> Format? {
+  match subject {
+    :scalar(register) => @formats.get(register)
+    :array(name) if @runs.is_empty() => @arrays_if_no_runs.get(name)
+    :array(name) => @runs[0].memory.named(name)?.format
+  }
 }
 
 fn run_once(job: Job, lanes: Lanes, max_steps: Int) -> Run {

@@ -192,3 +192,8 @@ test "every array that differs is listed, with its first cell and count" (arrays
 
   expect Survey.run(marking(arrays), [5, 2, 5, 9]).differences() == expected
 }
+
+test "a caller can compare two surveys" {
+  expect Survey.run(numbering(10), [1, 2]) == Survey.run(numbering(10), [1, 2])
+  expect Survey.run(numbering(10), [1, 2]) != Survey.run(numbering(10), [1, 3])
+}
