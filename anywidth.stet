@@ -3,8 +3,11 @@
 
 pub module
 
+import ./src/assessment
 import ./src/binary
 import ./src/builder
+import ./src/cell_range
+import ./src/finding
 import ./src/isa
 import ./src/lane_set
 import ./src/machine
@@ -61,6 +64,14 @@ pub type Tolerance = tolerance.Tolerance
 pub type Allowance = tolerance.Allowance
 pub type BadTolerance = tolerance.BadTolerance
 pub type Refusal = tolerance.Refusal
+
+pub type Assessment = assessment.Assessment
+pub type Outcome = assessment.Outcome
+pub type Finding = finding.Finding
+pub type Standing = finding.Standing
+pub type CellRange = cell_range.CellRange
+pub type Reading = cell_range.Reading
+pub type Spread = cell_range.Spread
 
 // These name the registers, as in x(0) or m(31).
 pub fn x(number: RegisterNumber) -> Scalar { Scalar { number } }

@@ -27,7 +27,7 @@ fn summing(by_lanes: Bool) -> Job {
 }
 
 // Puts `fit` of x0 in x1, which it lists, and goes on with `add_code`.
-fn fitting(wanted: Int, add_code: fn(edit Builder)) -> Job {
+pub fn fitting(wanted: Int, add_code: fn(edit Builder)) -> Job {
   job = job_of(0, (edit code) => {
     code.fit(x(1), x(0))
     add_code(edit code)
@@ -37,7 +37,7 @@ fn fitting(wanted: Int, add_code: fn(edit Builder)) -> Job {
 }
 
 // At one lane, this takes more than 200 steps.
-fn fitting_then_looping(wanted: Int) -> Job {
+pub fn fitting_then_looping(wanted: Int) -> Job {
   fitting(wanted, (edit code) => {
     code.set(x(2), 100)
     code.for_each_strip(strip, x(2), (edit _body) => {})
