@@ -88,3 +88,6 @@ pub fn decode(bytes: [u8]) -> Program fails BadBinary { binary.decode(bytes) }
 
 // A table of a survey's runs, with their lane usage, and then its verdict and differences.
 pub fn report(results: Survey) -> Text { reporting.text(results) }
+
+// The same table for the survey that was assessed, and then the outcome and the findings.
+pub fn report_assessment(results: Assessment) -> Text { reporting.assessment_text(results) }

@@ -1,12 +1,19 @@
 // Says whether a survey's results are close enough to each other, without running its job again.
 
 import ./finding { Finding, Sample }
+import ./report
 import ./survey { Run, Subject, Survey }
 import ./tolerance { BadTolerance, Tolerance, allowances }
 
 // Whatever the outcome, there's a finding for each result with a differing cell: arrays in memory's
 // order, and then scalars in the job's.
-pub type Assessment { pub readonly outcome: Outcome, pub readonly findings: List<Finding> }
+pub type Assessment {
+  pub readonly outcome: Outcome,
+  pub readonly findings: List<Finding>,
+
+  // The start of its report. It keeps this and not the survey, whose memories may be large.
+  pub readonly table_of_runs: Text,
+}
 
 pub type Outcome =
   | passed        // Every run halted, and no cell is outside its tolerance.
@@ -23,7 +30,8 @@ pub fn Assessment.of(survey: Survey, tolerances: [Tolerance]) -> Assessment fail
     if found is some(finding) { findings.push(finding) }
   }
 
-  Assessment { outcome: outcome_of(survey.runs, findings), findings }
+  outcome = outcome_of(survey.runs, findings)
+  Assessment { outcome, findings, table_of_runs: report.table_of_runs(survey) }
 }
 
 // The results that there are to compare, in the order of their findings.

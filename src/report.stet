@@ -1,20 +1,29 @@
-// Writes a survey out for a person to read.
+// Writes a survey or an assessment out for a person to read.
 
 import printf
 import unicode
+import ./assessment { Assessment, Outcome }
+import ./cell_range { Reading }
+import ./finding { Finding, Standing }
 import ./isa { Lanes, Scalar }
 import ./memory { Format, Memory }
 import ./survey { Difference, Run, Survey, Verdict }
 import ./word { Fault }
 
-pub fn text(survey: Survey) -> Text {
+const inconclusive = "INCONCLUSIVE: it takes two lengths or more, and every run has to finish."
+
+internal fn table_of_runs(survey: Survey) -> Text {
   var rows: List<List<Text>> = [["lanes", "steps", "lanes used", "ending"]]
   for run in survey.runs {
     used = run.usage.share_used().map(share => "{(share * 100.0).to_fixed(1)}%") else "-"
     rows.push(["{run.lanes}", run.usage.steps.with_commas(), used, describe_ending(run)])
   }
 
-  var out = unicode.format_table(rows, [:right, :right, :right, :left])
+  unicode.format_table(rows, [:right, :right, :right, :left])
+}
+
+pub fn text(survey: Survey) -> Text {
+  var out = table_of_runs(survey)
   out.add(describe_verdict(survey.verdict()))
 
   // A search for each difference's runs would take time that grows with the square of their number.
@@ -31,7 +40,7 @@ table describe_verdict(verdict: Verdict) -> Str {
   :agrees           => "The results are the same at each of these lengths."
   :length_dependent => "The results DEPEND ON THE LENGTH."
   :always_traps     => "The program TRAPS in the same way at each of these lengths."
-  :inconclusive     => "INCONCLUSIVE: it takes two lengths or more, and every run has to finish."
+  :inconclusive     => inconclusive
 }
 
 fn describe_ending(run: Run) -> Text {
@@ -83,6 +92,49 @@ fn describe_cell(run: Run, name: Str, index: Size) -> Text {
 fn describe_scalar(survey: Survey, run: Run, register: Scalar) -> Text {
   format = survey.formats.get(register) else panic("a difference names a listed scalar")
   describe_word(run.scalars.get(register) else panic("its runs halted"), format)
+}
+
+pub fn assessment_text(assessment: Assessment) -> Text {
+  var out = assessment.table_of_runs + describe_outcome(assessment.outcome)
+  for finding in assessment.findings { out.add("\n  {describe_finding(finding)}") }
+  out
+}
+
+table describe_outcome(outcome: Outcome) -> Str {
+  :passed       => "The results are within tolerance at each of these lengths."
+  :failed       => "FAILED: a run trapped, or a result is outside its tolerance."
+  :inconclusive => inconclusive
+}
+
+table describe_standing(standing: Standing) -> Str {
+  :ignored => "ignored"
+  :within  => "within"
+  :outside => "OUTSIDE"
+}
+
+fn describe_finding(finding: Finding) -> Text {
+  worst = finding.worst
+  heading = "{describe_standing(finding.standing)}: {finding.subject}"
+  lowest = describe_reading(worst.lowest, worst.format)
+  highest = describe_reading(worst.highest, worst.format)
+  spread = match worst.spread() {
+    :ints(distance) => "{distance}"
+    :floats(distance) => "{distance}"
+  }
+
+  values = "{lowest} and {highest}, {spread} apart"
+  if finding.subject is :scalar(_) { return "{heading} is {values}" }
+
+  var extent = finding.cells_differing.with_noun("cell differs", "cells differ")
+  if finding.cells_outside > 0 {
+    extent.add(", {finding.cells_outside.with_commas()} outside")
+  }
+
+  "{heading}[{worst.index}] is {values} ({extent})"
+}
+
+fn describe_reading(reading: Reading, format: Format) -> Text {
+  "{describe_word(reading.bits, format)} at {reading.lanes.with_noun("lane", "lanes")}"
 }
 
 // Words that differ never look the same here, so a NaN shows its bits and a zero its sign.

@@ -6,7 +6,7 @@ import ./survey { job_of }
 const strip = Strip { index: x(3), size: x(4), mask: m(0) }
 
 // Adds up four floats into x2, with a partial sum in each lane or else in order. It lists nothing.
-fn summing(by_lanes: Bool) -> Job {
+pub fn summing(by_lanes: Bool) -> Job {
   var code = Builder.new(), memory = Memory.new()
   code.for_each_strip(strip, x(1), (edit body) => {
     body.load(v(0), strip.of(x(0)), strip.mask)

@@ -1,0 +1,136 @@
+import anywidth { Assessment, Job, Lanes, Outcome, Survey, Tolerance, report_assessment, x }
+import ./assessment {
+  assess, fitting_then_dividing, float_array, scripted, statistics, with_work_array,
+}
+import ./result_scalars { fitting_then_looping, summing }
+import ./survey { marking }
+
+// Checks the outcome, and all of the report that follows its table.
+fn expect_report(assessment: Assessment, outcome: Outcome, findings: [Str]) {
+  heading = match outcome {
+    :passed => "The results are within tolerance at each of these lengths."
+    :failed => "FAILED: a run trapped, or a result is outside its tolerance."
+    :inconclusive => "INCONCLUSIVE: it takes two lengths or more, and every run has to finish."
+  }
+
+  expect assessment.outcome == outcome
+  expect report_assessment(assessment)
+    == assessment.table_of_runs + heading + findings.map(line => "\n  {line}").join("")
+}
+
+test "a sum that depends on the length can be within its tolerance" {
+  job = Job { ..summing(by_lanes: true), result_scalars: [(x(2), :floats)] }
+  survey = Survey.run(job, [1, 2, 4])
+  tolerance = Tolerance.limit(:scalar(x(2)), absolute: 0.125, relative: 0.5)
+  expect report_assessment(Assessment.of(survey, [tolerance])) == """
+    lanes  steps  lanes used  ending
+        1     33      100.0%  halted
+        2     19      100.0%  halted
+        4     12      100.0%  halted
+    The results are within tolerance at each of these lengths.
+      within: x2 is 0.25 at 1 lane and 0.75 at 2 lanes, 0.5 apart
+    """
+  expect survey.verdict() == :length_dependent
+
+  outside = "OUTSIDE: x2 is 0.25 at 1 lane and 0.75 at 2 lanes, 0.5 apart"
+  tighter = Tolerance.limit(:scalar(x(2)), absolute: 0.25)
+  expect_report(Assessment.of(survey, [tighter]), :failed, [outside])
+  expect_report(Assessment.of(survey, []), :failed, [outside])
+}
+
+test "the runs are compared all together, in any order" {
+  job = scripted([float_array("t", [(1, [10.0]), (2, [11.0]), (4, [9.0])])])
+  tolerances = [Tolerance.limit(:array("t"), absolute: 1.5)]
+  expect assess(job, [1, 2], tolerances).outcome == :passed
+  expect assess(job, [1, 4], tolerances).outcome == :passed
+
+  orders: List<List<Lanes>> = [[1, 2, 4], [1, 4, 2], [2, 1, 4], [2, 4, 1], [4, 1, 2], [4, 2, 1]]
+  outside = "OUTSIDE: t[0] is 9 at 4 lanes and 11 at 2 lanes, 2 apart (1 cell differs, 1 outside)"
+  for lengths in orders {
+    expect_report(assess(job, lengths, tolerances), :failed, [outside])
+  }
+}
+
+test "the worst cell is one that's outside, if any is" {
+  relative = assess(statistics(), [1, 2], [Tolerance.limit(:array("stats"), relative: 0.01)])
+  expect_report(relative, :failed, [
+    "OUTSIDE: stats[1] is 1 at 1 lane and 2 at 2 lanes, 1 apart (3 cells differ, 2 outside)",
+  ])
+
+  absolute = assess(statistics(), [1, 2], [Tolerance.limit(:array("stats"), absolute: 8.0)])
+  expect_report(absolute, :passed, [
+    "within: stats[0] is 1000 at 1 lane and 1008 at 2 lanes, 8 apart (3 cells differ)",
+  ])
+}
+
+test "limits of 0 allow zeros of either sign, and the same NaN or infinity doesn't differ" {
+  (nan, infinity) = (F64.nan(), F64.infinity())
+  job = scripted([float_array("t", [(1, [0.0, nan, infinity]), (2, [-0.0, nan, infinity])])])
+  expect_report(assess(job, [1, 2], [Tolerance.limit(:array("t"))]), :passed, [
+    "within: t[0] is -0 at 2 lanes and 0 at 1 lane, 0 apart (1 cell differs)",
+  ])
+
+  expect_report(assess(job, [1, 2], []), :failed, [
+    "OUTSIDE: t[0] is -0 at 2 lanes and 0 at 1 lane, 0 apart (1 cell differs, 1 outside)",
+  ])
+}
+
+test "a NaN or a spread that overflows is outside any limits" {
+  (nan, infinity) = (F64.nan(), F64.infinity())
+  t = float_array("t", [
+    (1, [0.0, nan, infinity, nan, -1e308]),
+    (2, [-0.0, nan, infinity, 5.0, 1e308]),
+  ])
+  tolerance = Tolerance.limit(:array("t"), absolute: 1e308, relative: 1.0)
+  values = "5 at 2 lanes and NaN 0x7ff8000000000000 at 1 lane"
+  outside = "OUTSIDE: t[3] is {values}, Infinity apart (3 cells differ, 2 outside)"
+  expect_report(assess(scripted([t]), [1, 2], [tolerance]), :failed, [outside])
+}
+
+test "ignored results are shown, arrays first, and the spread of integers doesn't wrap" {
+  values = "-9223372036854775808 at 1 lane and 9223372036854775807 at 2 lanes"
+  work = "ignored: work[1] is {values}, 18446744073709551615 apart (2 cells differ)"
+  both = [Tolerance.ignore(:scalar(x(1))), Tolerance.ignore(:array("work"))]
+  expect_report(assess(with_work_array(), [1, 2], both), :passed, [
+    work,
+    "ignored: x1 is 1 at 1 lane and 2 at 2 lanes, 1 apart",
+  ])
+
+  expect_report(assess(with_work_array(), [1, 2], both[1..]), :failed, [
+    work,
+    "OUTSIDE: x1 is 1 at 1 lane and 2 at 2 lanes, 1 apart",
+  ])
+}
+
+test "a run that's out of steps isn't compared, and doesn't hide a failure" {
+  (job, ignoring) = (fitting_then_looping(8), [Tolerance.ignore(:scalar(x(1)))])
+  survey = Survey.run(job, [1, 4, 8], max_steps: 200)
+  expect survey.runs.map(run => run.ending) == [:out_of_steps, :halted, :halted]
+
+  values = "x1 is 4 at 4 lanes and 8 at 8 lanes, 4 apart"
+  expect_report(Assessment.of(survey, ignoring), :inconclusive, ["ignored: {values}"])
+  expect_report(Assessment.of(survey, []), :failed, ["OUTSIDE: {values}"])
+  expect_report(assess(job, [4, 4], []), :inconclusive, [])
+}
+
+test "a run that trapped isn't compared, and fails the assessment" {
+  (job, ignoring) = (fitting_then_dividing(), [Tolerance.ignore(:scalar(x(1)))])
+  finding = "ignored: x1 is 2 at 2 lanes and 4 at 4 lanes, 2 apart"
+  expect_report(assess(job, [2, 4], ignoring), :passed, [finding])
+  expect_report(assess(job, [1, 2, 4], ignoring), :failed, [finding])
+  expect_report(assess(job, [1], ignoring), :failed, [])
+}
+
+test "lengths and counts have commas, as in a survey's report, and values don't" {
+  survey = Survey.run(marking([List.filled(1200, true)]), [1, 2000])
+  values = "1 at 1 lane and 2000 at 2,000 lanes, 1999 apart"
+  outside = "OUTSIDE: array0[0] is {values} (1,200 cells differ, 1,200 outside)"
+  expect_report(Assessment.of(survey, []), :failed, [outside])
+}
+
+test "an array's name can't add lines to an assessment's report" {
+  job = scripted([float_array("a\n\u{1b}", [(1, [1.0]), (2, [2.0])])])
+  expect_report(assess(job, [1, 2], [Tolerance.ignore(:array("a\n\u{1b}"))]), :passed, [
+    "ignored: a\u{fffd}\u{fffd}[0] is 1 at 1 lane and 2 at 2 lanes, 1 apart (1 cell differs)",
+  ])
+}
