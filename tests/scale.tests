@@ -1,7 +1,8 @@
 // These are large enough that work which grows with the square of a size runs past a test's limit.
 
 import anywidth {
-  Builder, Format, Job, Lanes, Memory, Scalar, Strip, Survey, decode, encode, m, report, v, x,
+  Assessment, Builder, Format, Job, Lanes, Memory, Scalar, Strip, Survey, Tolerance, decode, encode,
+  m, report, report_assessment, v, x,
 }
 import ./survey { marking }
 
@@ -51,4 +52,15 @@ test "a report keeps up with many runs that differ in every scalar" {
   lines = report(Survey.run(job, List.filled(half, Lanes(1)) + List.filled(half, Lanes(2)))).lines()
   expect lines.size == 2 + 2 * half + 32 * half
   expect lines.last() == "  1 against 2 lanes: x31 is 1 against 2"
+}
+
+test "an assessment keeps up with many arrays and tolerances, cells or runs" {
+  (arrays, cells, runs) = each((many, 1, 2), (1, many, 2), (1, 1, many / 2))
+  job = marking(List.filled(arrays, List.filled(cells, true)))
+  survey = Survey.run(job, List.filled(runs / 2, Lanes(1)) + List.filled(runs / 2, Lanes(2)))
+  tolerances = job.memory.arrays.map(array => Tolerance.ignore(:array(array.name)))
+  assessment = Assessment.of(survey, tolerances)
+  expect assessment.outcome == :passed
+  expect assessment.findings.all(finding => finding.cells_differing == cells)
+  expect report_assessment(assessment).lines().size == 2 + runs + arrays
 }
