@@ -1,9 +1,18 @@
 // Says whether a survey's results are close enough to each other, without running its job again.
 
-import ./finding { Finding, Sample }
+part assessment_proofs
+
+import ./assessment_spec {
+  all_match, are_too_far_apart, halted_at_two_lengths, is_close_enough, is_uniform, reading_in,
+  readings,
+}
+import ./finding { Finding, Sample, cell_at }
+import ./isa { Scalar }
 import ./report
 import ./survey { Run, Subject, Survey }
-import ./tolerance { BadTolerance, Tolerance, allowances }
+import ./tolerance {
+  Allowance, BadTolerance, Tolerance, allowance_in, allowances, first_fault, is_first_refusal,
+}
 
 // Whatever the outcome, there's a finding for each result with a differing cell: arrays in memory's
 // order, and then scalars in the job's.
@@ -22,28 +31,126 @@ pub type Outcome =
 
 // Compares all the runs that halted. A result with no tolerance has to match bit for bit.
 pub fn Assessment.of(survey: Survey, tolerances: [Tolerance]) -> Assessment fails BadTolerance {
-  allowed = allowances(survey, tolerances)
-  var findings = List<Finding>()
-  for subject in subjects(survey) {
-    format = survey.format_of(subject) else panic("each of a job's results has a format")
-    found = Finding.of(subject, format, allowed.get(subject), samples_of(survey, subject))
-    if found is some(finding) { findings.push(finding) }
+  claim fails == any at in 0..tolerances.size { first_fault(survey, tolerances, at) is not none }
+  claim if fails bad { is_first_refusal(bad, survey, tolerances) }
+
+  // Nobody is told to trust a routine that trapped or didn't finish, or whose runs are too far
+  // apart.
+  claim if succeeds and result.outcome is :passed {
+    (every run in survey.runs { run.ending is :halted }) and every subject: Subject {
+      is_close_enough(survey, subject, allowance_in(tolerances, subject))
+    }
   }
 
+  // A finding shows two runs that halted, and is outside just when those are too far apart.
+  claim if succeeds {
+    every finding in result.findings {
+      is_borne_out(finding, survey, allowance_in(tolerances, finding.subject))
+    }
+  }
+
+  // No result that differs is left out.
+  claim if succeeds {
+    every subject: Subject {
+      (any finding in result.findings { finding.subject == subject }) or is_uniform(survey, subject)
+    }
+  }
+
+  claim if succeeds {
+    (result.outcome is :failed)
+      == ((any run in survey.runs { run.ending is :trapped(_) })
+        or (any finding in result.findings { finding.standing is :outside }))
+  }
+
+  claim if succeeds and result.outcome is not :failed {
+    (result.outcome is :passed) == halted_at_two_lengths(survey.runs)
+  }
+
+  claim if tolerances.is_empty() {
+    succeeds and (result.outcome is :passed) == (survey.verdict() is :agrees)
+  }
+
+  allowed = allowances(survey, tolerances)
+  results = subjects(survey)
+  var findings = List<Finding>()
+  for at, subject in results {
+    invariant every finding in findings {
+      is_borne_out(finding, survey, allowance_in(tolerances, finding.subject))
+    }
+
+    invariant (any finding in findings { finding.standing is :outside })
+      or every done in results[..at] {
+        is_close_enough(survey, done, allowance_in(tolerances, done))
+      }
+
+    invariant every done in results[..at] {
+      is_uniform(survey, done) or any finding in findings { finding.subject == done }
+    }
+
+    if examine(survey, subject, allowed.get(subject)) is some(finding) { findings.push(finding) }
+  }
+
+  proof agrees_if_uniform(survey)
+  prove every finding in findings { not is_uniform(survey, finding.subject) }
   outcome = outcome_of(survey.runs, findings)
   Assessment { outcome, findings, table_of_runs: report.table_of_runs(survey) }
 }
 
+// True if two runs that halted have a finding's two values, and its standing follows from those.
+spec fn is_borne_out(finding: Finding, survey: Survey, allowance: Allowance?) -> Bool {
+  (low, high) = (finding.worst.lowest, finding.worst.highest)
+  cell = readings(survey.runs, finding.subject, finding.worst.index)
+  cell.has(low)
+    and cell.has(high)
+    and low.bits != high.bits
+    and (finding.standing is :outside) == are_too_far_apart(low, high, allowance)
+}
+
+// Returns none if no cell of the result differs.
+fn examine(survey: Survey, subject: Subject, allowance: Allowance?) -> Finding? {
+  proved require survey.format_of(subject) == :floats or allowance is not some(:limits(_, _))
+
+  claim if result?.standing != :outside { is_close_enough(survey, subject, allowance) }
+
+  claim if result is some(finding) {
+    finding.subject == subject and is_borne_out(finding, survey, allowance)
+  } else {
+    is_uniform(survey, subject)
+  }
+
+  format = survey.format_of(subject) else panic("each of a job's results has a format")
+  Finding.of(subject, format, allowance, samples_of(survey, subject))
+}
+
 // The results that there are to compare, in the order of their findings.
 fn subjects(survey: Survey) -> List<Subject> {
+  claim every subject: Subject { result.has(subject) or is_uniform(survey, subject) }
+
+  prove every subject: Subject {
+    survey.format_of(subject) is not none or is_uniform(survey, subject)
+  } by {
+    absent_is_uniform(survey, subject)
+  }
+
   first = survey.runs.first() else return []
   first.memory.arrays.map(array => Subject.array(array.name))
     + survey.formats.keys().map(register => Subject.scalar(register))
 }
 
 fn samples_of(survey: Survey, subject: Subject) -> List<Sample> {
+  claim every sample in result { sample.size() == result[0].size() }
+  claim every index: Int {
+    cell_at(result, index) == readings(survey.runs, subject, index)
+  }
+
   var samples = List<Sample>()
-  for run in survey.runs {
+  for at, run in survey.runs {
+    invariant every sample in samples { sample.size() == size_in(survey.runs[0], subject) }
+    invariant every index: Int {
+      cell_at(samples, index) == readings(survey.runs[..at], subject, index)
+    }
+
+    proof have_same_arrays(run, survey.runs[0])
     if run.ending is :halted { samples.push(sample_of(run, subject)) }
   }
 
@@ -51,6 +158,11 @@ fn samples_of(survey: Survey, subject: Subject) -> List<Sample> {
 }
 
 fn sample_of(run: Run, subject: Subject) -> Sample {
+  claim result.size() == size_in(run, subject)
+  claim every index: Int {
+    result.reading_or_zero(index) == reading_in(run, subject, index)
+  }
+
   match subject {
     :array(name) => {
       array = run.memory.named(name) else panic("every run has the same arrays")

@@ -24,8 +24,19 @@ internal fn CellRange.new(index: Size, format: Format, first: Reading) -> CellRa
 
 // Takes in another run's value. Of several runs with the same bits, the first is kept.
 internal fn CellRange.include(edit self, reading: Reading) {
+  claim @index == old @index and @format == old @format
+  claim @lowest == reading or @lowest == old @lowest
+  claim @highest == reading or @highest == old @highest
+  claim every bits: Int {
+    if bits == reading.bits or (old self).covers(bits) { @covers(bits) }
+  }
+
   if is_below(reading.bits, @lowest.bits, @format) { @lowest = reading }
   if is_below(@highest.bits, reading.bits, @format) { @highest = reading }
+}
+
+internal spec fn CellRange.covers(self, bits: Int) -> Bool {
+  not is_below(bits, @lowest.bits, @format) and not is_below(@highest.bits, bits, @format)
 }
 
 // Of any two words that differ, one is below the other. Among floats, -0 is below 0, and NaNs are

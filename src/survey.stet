@@ -78,17 +78,39 @@ pub fn Survey.run(job: Job, lengths: [Lanes], max_steps: Int = no_step_limit) ->
       == job.result_scalars.first_where(listed => listed.0 == register).map(listed => listed.1)
   }
 
+  claim every name: Text {
+    result.format_of(:array(name)) == job.memory.named(name)?.format
+  }
+
   var formats = Map<Scalar, Format>()
   for (register, format) in job.result_scalars {
     if not formats.has(register) { formats[register] = format }
   }
 
-  var arrays_if_no_runs = Map<Text, Format>()
-  if lengths.is_empty() {
-    for array in job.memory.arrays { arrays_if_no_runs[array.name] = array.format }
+  runs = lengths.map(lanes => run_once(job, lanes, max_steps))
+  prove every at, run in runs { run == run_alone(job, lengths[at], max_steps) }
+  prove every run in runs {
+    every name: Text {
+      run.memory.named(name)?.format == job.memory.named(name)?.format
+    }
+  } by {
+    have_same_formats(run.memory, job.memory)
   }
 
-  Survey { runs: lengths.map(lanes => run_once(job, lanes, max_steps)), formats, arrays_if_no_runs }
+  arrays_if_no_runs = if runs.is_empty() { array_formats(job.memory) } else { Map() }
+  Survey { runs, formats, arrays_if_no_runs }
+}
+
+fn array_formats(memory: Memory) -> Map<Text, Format> {
+  claim every name: Text { result.get(name) == memory.named(name)?.format }
+
+  Map.of(memory.arrays, array => (array.name, array.format))
+}
+
+proof fn have_same_formats(a: Memory, b: Memory) {
+  require a.has_layout_of(b)
+
+  claim every name: Text { a.named(name)?.format == b.named(name)?.format }
 }
 
 // Says whether a result holds integers or floats, or returns none if the job has no such result.
@@ -104,6 +126,7 @@ fn run_once(job: Job, lanes: Lanes, max_steps: Int) -> Run {
   require max_steps >= 0
 
   claim result == run_alone(job, lanes, max_steps)
+  claim result.lanes == lanes
   claim result.memory.has_layout_of(job.memory)
 
   // A scalar that isn't listed, or whose run didn't halt, can't flag a job, since it isn't kept.

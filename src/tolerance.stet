@@ -44,6 +44,20 @@ table describe(reason: Refusal) -> Str {
 // Checks a list against a survey's job, and returns what it allows each result that it names.
 internal fn allowances(survey: Survey, tolerances: [Tolerance]) -> Map<Subject, Allowance>
     fails BadTolerance {
+  claim fails == any at in 0..tolerances.size { first_fault(survey, tolerances, at) is not none }
+  claim if fails bad { is_first_refusal(bad, survey, tolerances) }
+  claim if succeeds {
+    every named: Subject {
+      identical(result.get(named), allowance_in(tolerances, named))
+    }
+  }
+
+  claim if succeeds {
+    every named: Subject {
+      if result.get(named) is some(:limits(_, _)) { survey.format_of(named) == :floats }
+    }
+  }
+
   var allowed = Map<Subject, Allowance>()
   for at, tolerance in tolerances {
     Tolerance { subject, allowance } = tolerance
@@ -55,6 +69,31 @@ internal fn allowances(survey: Survey, tolerances: [Tolerance]) -> Map<Subject, 
   }
 
   allowed
+}
+
+internal spec fn allowance_in(tolerances: [Tolerance], subject: Subject) -> Allowance? {
+  tolerances.first_where(tolerance => tolerance.subject == subject)?.allowance
+}
+
+internal spec fn is_first_refusal(bad: BadTolerance, survey: Survey, list: [Tolerance]) -> Bool {
+  bad.at < list.size
+    and identical(bad.tolerance, list[bad.at])
+    and first_fault(survey, list, bad.at) == bad.reason
+    and every at in 0..bad.at { first_fault(survey, list, at) is none }
+}
+
+// The first thing that's wrong with one of a list's tolerances. This checks `refusal`, so keep the
+// two apart.
+internal spec fn first_fault(survey: Survey, tolerances: [Tolerance], at: Int) -> Refusal? {
+  Tolerance { subject, allowance } = tolerances[at]
+  format = survey.format_of(subject) else return :no_such_result
+  if any earlier in 0..at { tolerances[earlier].subject == subject } { return :named_again }
+  match allowance {
+    :ignored => none
+    :limits(_, _) if format is :ints => :limits_on_integers
+    :limits(a, r) if 0.0 <= a < F64.infinity() and 0.0 <= r < F64.infinity() => none
+    :limits(_, _) => :bad_limit
+  }
 }
 
 fn refusal(allowance: Allowance, format: Format?, is_repeat: Bool) -> Refusal? {
