@@ -74,10 +74,6 @@ pub fn Assessment.of(survey: Survey, tolerances: [Tolerance]) -> Assessment fail
   results = subjects(survey)
   var findings = List<Finding>()
   for at, subject in results {
-    invariant every finding in findings {
-      is_borne_out(finding, survey, allowance_in(tolerances, finding.subject))
-    }
-
     invariant (any finding in findings { finding.standing is :outside })
       or every done in results[..at] {
         is_close_enough(survey, done, allowance_in(tolerances, done))

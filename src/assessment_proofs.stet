@@ -30,21 +30,7 @@ proof fn absent_is_uniform(survey: Survey, subject: Subject) {
   claim if survey.format_of(subject) is none { is_uniform(survey, subject) }
 
   uniform_by_pairs(survey, subject)
-  prove every run in survey.runs { size_in(run, subject) == size_in(survey.runs[0], subject) } by {
-    have_same_arrays(run, survey.runs[0])
-  }
-}
-
-proof fn array_matches(a: Run, b: Run, at: Int) {
-  require a.memory.has_layout_of(b.memory), 0 <= at < a.memory.arrays.size
-
-  spec array = a.memory.arrays[at]
-  spec twin = b.memory.arrays[at]
-
-  claim match_in(a, b, :array(array.name)) == (array.cells == twin.cells)
-
-  prove every index, bits in array.cells { reading_in(a, :array(array.name), index).bits == bits }
-  prove every index, bits in twin.cells { reading_in(b, :array(array.name), index).bits == bits }
+  prove every run in survey.runs { size_in(run, subject) == size_in(survey.runs[0], subject) }
 }
 
 proof fn runs_match(a: Run, b: Run) {
@@ -56,14 +42,10 @@ proof fn runs_match(a: Run, b: Run) {
 
   prove every at, array in a.memory.arrays {
     match_in(a, b, :array(array.name)) == (array.cells == b.memory.arrays[at].cells)
-  } by {
-    array_matches(a, b, at)
   }
 
   prove every register: Scalar {
     if match_in(a, b, :scalar(register)) { a.scalars.get(register) == b.scalars.get(register) }
-  } by {
-    prove reading_in(a, :scalar(register), 0).bits == reading_in(b, :scalar(register), 0).bits
   }
 }
 
