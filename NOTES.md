@@ -52,9 +52,8 @@
 - The differences have an entry for each listed scalar in which a run that halted differs from the
   first that halted. These follow all those for endings and arrays, in the order of the runs, and
   within a run in the job's order. A report writes their values as it does an array's cells.
-- A list of tolerances is refused for the first one that names no result of the job, names one again,
-  gives limits to integers, or has a negative, infinite or NaN limit. The reasons are tried in that
-  order, even if there are no runs. A limit of -0 counts as 0.
+- The reasons to refuse a tolerance are tried in the order that README.md gives them, even if there
+  are no runs. A limit of -0 counts as 0.
 - An assessment compares all the runs that halted, together. In finding a cell's lowest and highest
   values, -0 is below 0, and NaNs are above infinity, ordered by their bits, unsigned. Each value comes
   with the length of the first halted run that has it.
@@ -65,6 +64,7 @@
 - A finding's worst cell has the largest spread among those outside or, if none is, among those that
   differ. Ties go to the lowest index.
 - An assessment's time keeps in step with the number of runs times the number of cells.
+- A finding's line has commas in its lengths and counts, as in 1,200, but not in its values or spread.
 - A report rounds lane usage to one decimal, so 99.99% shows as 100.0%.
 - A report shows each control character in an array's name as U+FFFD.
 - A machine takes about 300 bytes for each lane. Running out of memory stops the caller's program.

@@ -1,7 +1,8 @@
 # anywidth
 A Stet package that emulates an invented vector processor, whose programs never know its register
 length. You build a program by calls, and the package runs that one binary at several lengths. It
-reports how busy the lanes were, and any results that depend on the length.
+reports how busy the lanes were, and any results that depend on the length. It can then assess
+whether those are close enough, and show where they're worst.
 
 Add it to a program with `stet add PATH/TO/anywidth climate/anywidth`.
 
@@ -102,9 +103,58 @@ for run in survey.runs {
 Scalars are compared by their bits. `:ints` or `:floats` only says how a report shows one, as in
 `1 against 2 lanes: x2 is 0.25 against 0.75`. That difference's `place` is `:scalar(x(2))`.
 
+## Assessments
+A verdict goes by bits, so it flags rounding and work arrays too. To ask whether a routine is close
+enough, assess its survey against a list of tolerances. That doesn't run the job again.
+
+```stet
+tolerances = [
+  Tolerance.ignore(:array("work")),
+  Tolerance.limit(:array("stats"), relative: 0.01),
+  Tolerance.limit(:scalar(x(2)), absolute: 0.125, relative: 0.5),
+]
+
+assessment = Assessment.of(survey, tolerances)
+Console.print(anywidth.report_assessment(assessment))
+```
+```text
+lanes  steps  lanes used  ending
+    1     29           -  halted
+    2     29           -  halted
+FAILED: a run trapped, or a result is outside its tolerance.
+  ignored: work[1] is 0 at 1 lane and 4 at 2 lanes, 4 apart (1 cell differs)
+  OUTSIDE: stats[1] is 1 at 1 lane and 2 at 2 lanes, 1 apart (3 cells differ, 2 outside)
+  within: x2 is 0.25 at 1 lane and 0.75 at 2 lanes, 0.5 apart
+```
+
+The runs that halted are compared all together. A cell's spread is its highest value minus its lowest.
+A cell that differs is within its limits if its spread is finite, and at most `absolute` + `relative` ×
+the larger magnitude of those two values. Both limits are 0 by default, and **a result with no
+tolerance has to match bit for bit.**
+
+| `assessment.outcome` | Meaning |
+|-|-|
+| `:passed` | Every run halted, and no cell is outside its tolerance |
+| `:failed` | A run trapped, or a cell is outside its tolerance |
+| `:inconclusive` | Nothing failed, but a run reached `max_steps`, or there weren't two different lengths |
+
+`assessment.findings` has an entry for each result that differs:
+
+| A finding's field | What it holds |
+|-|-|
+| `subject` | `:array(name)` or `:scalar(register)`. A scalar counts as one cell |
+| `standing` | `:ignored`, `:within`, or `:outside` if any cell is |
+| `cells_differing`, `cells_outside` | How many cells differ, and how many of those are outside |
+| `worst` | The cell with the largest spread among those outside or, if none is, among those that differ. It has an `index`, a `format`, a `spread()`, and a `lowest` and a `highest` value, each with its `bits` and its run's `lanes` |
+
+`Assessment.of` fails with a `BadTolerance` if a tolerance names no result of the job, names one again,
+gives limits to integers, or has a negative, infinite or NaN limit. That has the first such `tolerance`,
+its position `at`, and the `reason`.
+
 ## Speed
 demo/bench.stet times the demo's routines on a grid of 1440 by 720 cells. On one Xeon core, the
-stencil takes about 120 ms at 1 lane, 10 ms at 16 and 4 ms at 64.
+stencil takes about 120 ms at 1 lane, 10 ms at 16 and 4 ms at 64. Assessing five runs of that grid
+takes about 40 ms if every cell differs.
 
 ## What's proved, and what's only tested
 It's proved that `decode` never panics, whatever its bytes, and that an instruction never does unless
@@ -158,6 +208,28 @@ These are proved for every job, list of lengths and `max_steps`:
 
 It's only tested that the differences come in order and once each, that the report is right, and that
 time keeps in step with the size of a job, up to 100,000 arrays or instructions.
+
+### An assessment
+These are proved for every survey and list of tolerances:
+- **It passes only if every run halted, and every cell is close enough.** That means that the cell has
+  the same bits in all the runs, or is ignored, or has all its values between two of them that are
+  within its limits.
+- **A result is called outside only when two runs that halted are too far apart in it.** Each finding's
+  two values differ, and are what runs of those lengths halted with in that cell. Every result that
+  differs has a finding.
+- **With no tolerances, it passes exactly when the survey agrees.**
+- It fails exactly when a run trapped or a result is outside. Otherwise it passes exactly when every
+  run halted, at two lengths or more.
+- A list is refused exactly when it has a bad tolerance, and the failure gives the first, with its
+  first reason. A survey knows its job's results and their formats, even if it has no runs.
+
+These are only tested, by examples and by comparing random jobs with a plain model:
+- The findings' order and counts, that each comes once, and whether it says ignored or within.
+- Which cell is the worst, that its two values are its lowest and highest, the spread that's shown, and
+  that each value's run is the first to have it.
+- That rounding never puts two values further apart than two others that enclose them.
+
+Its report is tested by examples, and its time on 100,000 arrays or cells and on 50,000 runs.
 
 ### Binaries and Builder
 It's proved that **every program's binary reads back as the same program.**

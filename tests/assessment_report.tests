@@ -1,6 +1,6 @@
 import anywidth { Assessment, Job, Lanes, Outcome, Survey, Tolerance, report_assessment, x }
 import ./assessment {
-  assess, fitting_then_dividing, float_array, scripted, statistics, with_work_array,
+  Script, assess, fitting_then_dividing, float_array, scripted, statistics, with_work_array,
 }
 import ./result_scalars { fitting_then_looping, summing }
 import ./survey { marking }
@@ -133,4 +133,29 @@ test "an array's name can't add lines to an assessment's report" {
   expect_report(assess(job, [1, 2], [Tolerance.ignore(:array("a\n\u{1b}"))]), :passed, [
     "ignored: a\u{fffd}\u{fffd}[0] is 1 at 1 lane and 2 at 2 lanes, 1 apart (1 cell differs)",
   ])
+}
+
+test "README.md's assessment" {
+  sums: List<(Lanes, List<F64>)> = [(1, [0.25]), (2, [0.75])]
+  job = scripted([
+    float_array("work", [(1, [3.0, 0.0]), (2, [3.0, 4.0])]),
+    float_array("stats", [(1, [1000.0, 1.0, 5.0, 7.0]), (2, [1008.0, 2.0, 5.0, 6.0])]),
+    Script { ..float_array("", sums), subject: :scalar(x(2)) },
+  ])
+
+  tolerances = [
+    Tolerance.ignore(:array("work")),
+    Tolerance.limit(:array("stats"), relative: 0.01),
+    Tolerance.limit(:scalar(x(2)), absolute: 0.125, relative: 0.5),
+  ]
+
+  expect report_assessment(assess(job, [1, 2], tolerances)) == """
+    lanes  steps  lanes used  ending
+        1     29           -  halted
+        2     29           -  halted
+    FAILED: a run trapped, or a result is outside its tolerance.
+      ignored: work[1] is 0 at 1 lane and 4 at 2 lanes, 4 apart (1 cell differs)
+      OUTSIDE: stats[1] is 1 at 1 lane and 2 at 2 lanes, 1 apart (3 cells differ, 2 outside)
+      within: x2 is 0.25 at 1 lane and 0.75 at 2 lanes, 0.5 apart
+    """
 }
