@@ -1,14 +1,7 @@
 # Notes
 
 ## Open questions about the spec
-- **Do a cell's limits allow one distance for all the runs, or one for each pair?** We say one, from
-  the cell's lowest and highest values, as the ticket's rule for cells does. So adding a length can
-  turn a failure into a pass, if a relative limit is over 1 and the signs differ. With relative 1.5,
-  -1 and 1 are outside, but -1, 1 and 10 are within. Refusing such limits would prevent that.
-- **Does "today's callers build unchanged" cover a pattern that lists every field of a `Survey`?** We
-  say no. A survey with no runs needs a private field to know its job's arrays, so the pattern
-  `Survey { runs, formats }` needs a `..`. The alternative is to make callers pass the job to an
-  assessment too, and they could pass the wrong one.
+None.
 
 ## Rules that must always hold
 1. A masked-off lane never reads, writes or faults.

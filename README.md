@@ -132,6 +132,9 @@ A cell that differs is within its limits if its spread is finite, and at most `a
 the larger magnitude of those two values. Both limits are 0 by default, and **a result with no
 tolerance has to match bit for bit.**
 
+A cell has one allowance for all the runs. So **with a relative limit over 1, adding a length can turn
+a failure into a pass.** With `relative: 1.5`, -1 and 1 are outside, but -1, 1 and 10 are within.
+
 | `assessment.outcome` | Meaning |
 |-|-|
 | `:passed` | Every run halted, and no cell is outside its tolerance |
