@@ -19,6 +19,9 @@ None.
    in any cell than its tolerance allows.
 10. A result is called outside only when two runs that halted really are too far apart in it.
 11. With no tolerances, an assessment passes exactly when its survey agrees.
+12. Accumulating gives each cell the bits that a scalar loop over the same elements would, at every
+    length, even for floats.
+13. When lanes accumulate into the same cell, each counts exactly once.
 
 ## Other rules that a user would notice
 - Scalars that aren't arguments and all vectors start at 0, and all masks start with no active lane.
@@ -29,6 +32,10 @@ None.
 - `min_float` and `max_float` give NaN if either side is NaN, and put -0 below 0.
 - If several active lanes fault, the trap names the first. If a store's lanes share an address, the
   last one wins.
+- A lane of an `accumulate` faults where a store's would, or else where its operation does. So a zero
+  divisor is named before a later lane's bad address, but not before its own lane's.
+- An `accumulate` changes no register, and counts in steps and lane usage as a store does. Its time
+  keeps in step with the number of lanes, whatever the arrays' sizes and however many lanes share a cell.
 - A tentative load with no active lane doesn't trap, and reports 0. One never stops early without a
   fault, as real processors may.
 - Arrays are 2^40 cells apart, so an array has to be smaller than that, and an index that large can
