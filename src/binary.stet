@@ -84,6 +84,7 @@ fn put_lane_op(edit out: List<u8>, operation: LaneOp) {
     :load_tentative(to, count, from) =>
       put_with_address(edit out, [8, to.number, count.number], from)
     :store(from, to) => put_with_address(edit out, [9, from.number], to)
+    :accumulate(op, from, to) => put_with_address(edit out, [10, u8(op), from.number], to)
   }
 }
 
@@ -187,6 +188,7 @@ fn Reader.lane_op(edit self) -> LaneOp fails BadBinary {
     7 => :load(@vector(), @address())
     8 => :load_tentative(@vector(), @scalar(), @address())
     9 => :store(@vector(), @address())
+    10 => :accumulate(@one_of(BinaryOp.all), @vector(), @address())
     else => fail :bad_byte(start)
   }
 }

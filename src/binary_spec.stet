@@ -51,6 +51,7 @@ spec fn lane_op_bytes(operation: LaneOp) -> List<u8> {
     :load(to, from) => [7, to.number] + address_bytes(from)
     :load_tentative(to, count, from) => [8, to.number, count.number] + address_bytes(from)
     :store(from, to) => [9, from.number] + address_bytes(to)
+    :accumulate(op, from, to) => [10, u8(op), from.number] + address_bytes(to)
   }
 }
 

@@ -200,3 +200,10 @@ pub fn Builder.load_tentative(edit self, to: Vector, count: Scalar, from: Addres
 pub fn Builder.store(edit self, from: Vector, to: Address, mask: Mask) {
   @instructions.push(:masked(:store(from, to), mask))
 }
+
+// cell = cell op lane, for each active lane in order. So lanes that share a cell all count, as in a
+// scalar loop. A lane faults where a store's would, or else where its operation does. If any of
+// them faults, it traps and changes nothing.
+pub fn Builder.accumulate(edit self, op: BinaryOp, from: Vector, to: Address, mask: Mask) {
+  @instructions.push(:masked(:accumulate(op, from, to), mask))
+}

@@ -273,6 +273,9 @@ fn Core.execute_lanes(edit self, operation: LaneOp, mask: Mask) fails Fault {
     :store(from, to) => {
       @memory.store_lanes(resolve(to, @scalars, @vectors), active, @vectors[from.number])
     }
+    :accumulate(op, from, to) => {
+      @memory.accumulate_lanes(op, resolve(to, @scalars, @vectors), active, @vectors[from.number])
+    }
   }
 }
 

@@ -47,8 +47,9 @@ pub type LaneOp =
   | load(to: Vector, from: Address)
   | load_tentative(to: Vector, count: Scalar, from: Address)
   | store(from: Vector, to: Address)
+  | accumulate(op: BinaryOp, from: Vector, to: Address)
 
-// How a load or a store finds the address for lane n.
+// How a vector instruction finds the address for lane n.
 pub type Address =
   | consecutive(base: Scalar, index: Scalar)  // base + index + n
   | strided(base: Scalar, stride: Scalar)     // base + n * stride

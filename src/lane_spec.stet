@@ -12,6 +12,8 @@ spec fn Core.would_fault(self, operation: LaneOp, lane: Size) -> Bool {
       op is :int_from_float and word.to_float(@vectors[a.number][lane]).trunc().to_int() is none
     :load(_, from) | :load_tentative(_, _, from) => @memory.get(@address(from, lane)) is none
     :store(_, to) => @memory.store_fault(@address(to, lane)) is not none
+    :accumulate(op, from, to) => @memory.store_fault(@address(to, lane)) is not none
+      or (op is :divide | :remainder and @vectors[from.number][lane] == 0)
     :broadcast(_, _) | :sequence(_, _) | :keep_where(_, _, _) | :keep_while(_, _, _) => false
   }
 }
@@ -30,14 +32,18 @@ spec fn Core.faults_first_with(self, fault: Fault, operation: LaneOp, mask: Mask
   match operation {
     :binary(_, _, _, _) | :reduce(_, _, _) => fault is :division_by_zero
     :unary(_, _, _) => fault is :float_out_of_range
-    :load(_, cells) | :load_tentative(_, _, cells) | :store(_, cells) => any lane in 0..@lanes {
-      is_active[lane]
-        and @would_fault(operation, lane)
-        and @memory.store_fault(@address(cells, lane)) == fault
-        and every earlier in 0..lane {
-          not (is_active[earlier] and @would_fault(operation, earlier))
-        }
-    }
+    :load(_, cells)
+      | :load_tentative(_, _, cells)
+      | :store(_, cells)
+      | :accumulate(_, _, cells) => any lane in 0..@lanes {
+        // Only an accumulate's lane can fault at a good address, and only by dividing.
+        is_active[lane]
+          and @would_fault(operation, lane)
+          and (@memory.store_fault(@address(cells, lane)) else :division_by_zero) == fault
+          and every earlier in 0..lane {
+            not (is_active[earlier] and @would_fault(operation, earlier))
+          }
+      }
     :broadcast(_, _) | :sequence(_, _) | :keep_where(_, _, _) | :keep_while(_, _, _) => false
   }
 }

@@ -4,7 +4,7 @@
 // constant time, and a program that runs off the end of one array faults before it reaches another.
 
 import ./lane_set { LaneSet }
-import ./word { Fault }
+import ./word { BinaryOp, Fault }
 
 const cell_bits = 40
 const array_spacing = 1 << cell_bits
@@ -187,7 +187,7 @@ internal fn Memory.store(edit self, address: Int, value: Int) fails Fault {
   @arrays[array_index(address)].cells[cell_index(address)] = value
 }
 
-// The address of each lane of a vector load or store.
+// The address of each lane of a vector instruction.
 pub type Addresses = strided(first: Int, stride: Int) | indexed(base: Int, indexes: [Int])
 
 pub inline fn Addresses.at(self, lane: Size) -> Int {
@@ -297,5 +297,30 @@ internal fn Memory.store_lanes(edit self, to: Addresses, mask: LaneSet, values: 
 
   for lane in 0..mask.end {
     if mask.is_active[lane] { @store(to.at(lane), values[lane]) }
+  }
+}
+
+// Combines every active lane with its cell, in order, or none if one of them faults.
+internal fn Memory.accumulate_lanes(
+  edit self,
+  op: BinaryOp,
+  to: Addresses,
+  mask: LaneSet,
+  values: [Int],
+) fails Fault {
+  proved require to.covers(mask.is_active.size), values.size == mask.is_active.size
+
+  // No fault depends on what a cell holds, so they can all be found before anything is written.
+  for lane in 0..mask.end {
+    if not mask.is_active[lane] { continue }
+    if @store_fault(to.at(lane)) is some(fault) { fail fault }
+    _ = op.apply(0, values[lane])
+  }
+
+  for lane in 0..mask.end {
+    if not mask.is_active[lane] { continue }
+    address = to.at(lane)
+    edit cell = @arrays[array_index(address)].cells[cell_index(address)]
+    cell = op.apply(cell, values[lane])
   }
 }

@@ -79,7 +79,7 @@ test "each comparison of vectors adds its instruction" {
   expect_adds_masked(:keep_while(holds, a, b), (edit code) => code.keep_while(holds, a, b, mask))
 }
 
-test "each vector load or store adds its instruction" {
+test "each vector load, store or accumulate adds its instruction" {
   (values, count) = (v(1), x(2))
   cells = each(Address.consecutive(x(3), x(4)), :strided(x(3), x(4)), :indexed(x(3), v(4)))
   expect_adds_masked(:load(values, cells), (edit code) => code.load(values, cells, mask))
@@ -87,6 +87,12 @@ test "each vector load or store adds its instruction" {
   expect_adds_masked(:load_tentative(values, count, cells), (edit code) => {
     code.load_tentative(values, count, cells, mask)
   })
+
+  for op in BinaryOp.all {
+    expect_adds_masked(:accumulate(op, values, cells), (edit code) => {
+      code.accumulate(op, values, cells, mask)
+    })
+  }
 }
 
 test "a branch keeps its condition, and a jump compares a scalar with itself" {

@@ -40,6 +40,7 @@ const layouts: List<(Instruction, Text)> = [
   (:masked(:load(v(21), :consecutive(x(22), x(23))), m(31)), "0c 07 15 001617 1f"),
   (:masked(:load_tentative(v(21), x(22), :strided(x(23), x(24))), m(31)), "0c 08 15 16 011718 1f"),
   (:masked(:store(v(21), :indexed(x(22), v(23))), m(31)), "0c 09 15 021617 1f"),
+  (:masked(:accumulate(:max, v(21), :indexed(x(22), v(23))), m(31)), "0c 0a 06 15 021617 1f"),
 ]
 
 test "each instruction keeps its opcode and the order of its operands" {

@@ -64,7 +64,7 @@ fn any_lane_op(edit rng: Rng) -> LaneOp {
   base = x(any_number(edit rng))
   address =
     pick(edit rng, [Address.consecutive(base, scalar), :strided(base, scalar), :indexed(base, b)])
-  match rng.below(18) {
+  match rng.below(21) {
     0 => :broadcast(to, scalar)
     1 => :sequence(to, scalar)
     2..=4 => :binary(pick(edit rng, BinaryOp.all), to, a, b)
@@ -74,7 +74,8 @@ fn any_lane_op(edit rng: Rng) -> LaneOp {
     10 => :keep_while(pick(edit rng, Condition.all), a, b)
     11 | 12 => :load(to, address)
     13..=15 => :load_tentative(to, any_scalar(edit rng), address)
-    else => :store(a, address)
+    16 | 17 => :store(a, address)
+    else => :accumulate(pick(edit rng, BinaryOp.all), a, address)
   }
 }
 

@@ -77,6 +77,11 @@ fn Model.run_lanes(edit self, operation: LaneOp, active: [Int]) -> List<Int> {
         @vectors[to.number][lane] = @load(@address(from, lane))
       }
       :store(from, to) => @store(@address(to, lane), v[from.number])
+      :accumulate(op, from, to) => {
+        address = @address(to, lane)
+        @store(address, @load(address))  // A store's fault comes before the operation's.
+        @store(address, binary(op, @load(address), v[from.number]))
+      }
     }
 
     kept.push(lane)

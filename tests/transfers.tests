@@ -127,3 +127,30 @@ test "a tentative load of consecutive cells stops at the end of the array" {
   expect ending == :halted and machine.scalar(x(2)) == 3 - start
   expect machine.vector(v(1)) == [10, 11, 12, -1, -1, -1][start..start + 4]
 }
+
+// Divides the cells at some indexes by those same indexes, and describes the trap, if any, and
+// what's left in `cells`.
+fn dividing(base: anywidth.Scalar, indexes: [Int; 4], mask: Str) -> Text {
+  var code = with_lanes(indexes, mask)
+  code.accumulate(:divide, v(0), :indexed(base, v(0)), m(0))
+  (ending, machine) = run(code)
+  expect machine.vector(v(0)) == indexes and machine.memory().ints("locked") == [20, 21, 22, 23]
+
+  left = machine.memory().ints("cells") else panic("there's such an array")
+  :trapped(trap) = ending else return "{left}"
+  match trap.fault {
+    :unmapped(address) => "unmapped {machine.memory().describe(address)}: {left}"
+    :read_only(address) => "read_only {machine.memory().describe(address)}: {left}"
+    else => "{trap.fault}: {left}"
+  }
+}
+
+test dividing {
+  cells, [2, 1, 2, 1], "####"  => "[10, 11, 3]"
+  cells, [2, 0, 9, 2], "#..#"  => "[10, 11, 3]"  // A masked-off lane doesn't fault.
+  cells, [2, 2, 2, 2], ".#.."  => "[10, 11, 6]"
+  cells, [2, 0, 9, 2], "####"  => "division_by_zero: [10, 11, 12]"
+  cells, [2, 9, 0, 8], "####"  => "unmapped cells[9]: [10, 11, 12]"
+  locked, [0, 9, 1, 2], "####" => "read_only locked[0]: [10, 11, 12]"
+  locked, [0, 9, 1, 2], "...." => "[10, 11, 12]"
+}
