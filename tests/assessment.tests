@@ -151,7 +151,7 @@ test "an assessment is refused for a bad tolerance, even if there are no runs" {
   }
 }
 
-// NOTES.md has an open question about this.
+// README.md warns about this.
 test "a relative limit goes by the largest magnitude in any run" {
   job = scripted([float_array("t", [(1, [-1.0]), (2, [1.0]), (4, [10.0])])])
   tolerances = [Tolerance.limit(:array("t"), relative: 1.5)]
