@@ -4,6 +4,8 @@ import anywidth {
   Access, Address, BinaryOp, Builder, Job, Memory, Program, Scalar, Strip, Survey, decode, encode,
   m, report, v, x, word_from_float,
 }
+import random
+import ./generator
 
 const values_at = x(0)
 const to_at = x(1)
@@ -111,4 +113,45 @@ test trap_of {
 test "a regridding keeps all of its mass" {
   (fine, to) = (bits([1.0; 1000]), List.filled_by(1000, cell => cell / 4))
   expect agreed(strip_loop(:add_float), fine, to, bits([0.0; 250])) == bits([4.0; 250])
+}
+
+// The work of `strip_loop`, with no vector instruction.
+fn scalar_loop(op: BinaryOp) -> Program {
+  (element, value, address, cell) = (x(5), x(6), x(7), x(8))
+
+  var code = Builder.new()
+  (top, done) = (code.label(), code.label())
+  code.place(top)
+  code.branch(:at_least, element, count, done)
+  for (register, array) in [(value, values_at), (address, to_at)] {
+    code.scalar(:add, register, array, element)
+    code.load_scalar(register, register)
+  }
+
+  code.scalar(:add, address, out_at, address)
+  code.load_scalar(cell, address)
+  code.scalar(op, cell, cell, value)
+  code.store_scalar(cell, address)
+  code.scalar_constant(:add, element, element, 1)
+  code.jump(top)
+  code.place(done)
+  code.finish()
+}
+
+test "every operation leaves a scalar loop's bits, at every length" (seed: u32) {
+  var rng = random.new(seed)
+  for op in BinaryOp.all {
+    out = List.filled_by(1 + rng.below(12), _ => generator.any_word(edit rng))
+    values = List.filled_by(rng.below(40), _ => generator.any_word(edit rng))
+    to = values.map(_ => rng.below(out.size))
+
+    expected = Survey.run(job_of(scalar_loop(op), values, to, out), [1]).runs[0]
+    for run in Survey.run(job_of(strip_loop(op), values, to, out), [1, 2, 3, 8, 13, 64]).runs {
+      if expected.ending is :trapped(trap) {
+        expect run.ending is :trapped(found) and found.fault == trap.fault
+      } else {
+        expect run.ending == :halted and run.memory == expected.memory
+      }
+    }
+  }
 }

@@ -1,8 +1,8 @@
 // These are large enough that work which grows with the square of a size runs past a test's limit.
 
 import anywidth {
-  Assessment, Builder, Format, Job, Lanes, Memory, Scalar, Strip, Survey, Tolerance, decode, encode,
-  m, report, report_assessment, v, x,
+  Address, Assessment, Builder, Format, Job, Lanes, Machine, Memory, Scalar, Strip, Survey,
+  Tolerance, decode, encode, m, report, report_assessment, v, x,
 }
 import ./survey { marking }
 
@@ -63,4 +63,32 @@ test "an assessment keeps up with many arrays and tolerances, cells or runs" {
   expect assessment.outcome == :passed
   expect assessment.findings.all(finding => finding.cells_differing == cells)
   expect report_assessment(assessment).lines().size == 2 + runs + arrays
+}
+
+const million = 1_000_000
+
+// Adds 1 from every lane into a million zeros at x0, some number of times. x1 holds 0.
+fn adding_ones(cells: Address, lanes: Lanes, times: Int) -> List<Int>? {
+  var code = Builder.new()
+  code.set(x(2), 1)
+  code.mask_all(m(0))
+  code.broadcast(v(0), x(2), m(0))
+  for _ in 0..times { code.accumulate(:add, v(0), cells, m(0)) }
+
+  var memory = Memory.new()
+  out = memory.add_ints("out", List.filled(million, 0))
+  var machine = Machine.new(Job { program: code.finish(), memory, arguments: [(x(0), out)] }, lanes)
+  expect machine.run() == :halted
+  machine.memory().ints("out")
+}
+
+test "an accumulate keeps up with many lanes, whether or not they share a cell" {
+  expect adding_ones(:consecutive(x(0), x(1)), million, times: 1) == List.filled(million, 1)
+  expect adding_ones(:strided(x(0), x(1)), million, times: 1)
+    == [million] + List.filled(million - 1, 0)
+}
+
+test "an accumulate takes no longer for a large array" {
+  expect adding_ones(:strided(x(0), x(1)), 2, times: many)
+    == [2 * many] + List.filled(million - 1, 0)
 }
