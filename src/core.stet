@@ -187,13 +187,15 @@ fn Core.execute_lanes(edit self, operation: LaneOp, mask: Mask) fails Fault {
     }
   }
 
-  // A cell changes only if an active lane stores to it.
+  // A cell changes only if an active lane stores to it, or accumulates into it.
   claim every address: Int {
     if @memory.get(address) != before.memory.get(address) {
-      operation is :store(from, to) and any lane in 0..before.lanes {
+      operation is :store(from, to) | :accumulate(_, from, to) and any lane in 0..before.lanes {
         was_active[lane]
           and before.address(to, lane) == address
-          and @memory.get(address) == before.vectors[from.number][lane]
+          and if operation is :store(_, _) {
+            @memory.get(address) == before.vectors[from.number][lane]
+          }
       }
     }
   }
@@ -227,6 +229,7 @@ fn Core.execute_lanes(edit self, operation: LaneOp, mask: Mask) fails Fault {
   claim if succeeds { @has_vectors_from(before, operation, mask) }
   claim if succeeds { @has_scalars_from(before, operation, mask) }
   claim if succeeds { @has_stores_from(before, operation, mask) }
+  claim if succeeds { @has_totals_from(before, operation, mask) }
 
   edit active = @masks[mask.number]
   match operation {

@@ -145,3 +145,22 @@ spec fn Core.has_stores_from(self, before: Core, operation: LaneOp, mask: Mask) 
     }
   }
 }
+
+// An accumulate reduces each cell with just the active lanes that point to it, once each and in
+// order.
+spec fn Core.has_totals_from(self, before: Core, operation: LaneOp, mask: Mask) -> Bool {
+  :accumulate(op, from, to) = operation else return true
+  every address: Int {
+    if before.memory.get(address) is some(start) {
+      sharing = before.lanes_at(address, to, mask)
+      @memory.get(address)
+        == lanewise.total_before(before.lanes, op, start, before.vectors[from.number], sharing)
+    }
+  }
+}
+
+// Says of each lane whether it's active and points to an address.
+spec fn Core.lanes_at(self, address: Int, cells: Address, mask: Mask) -> List<Bool> {
+  range_list(0, @lanes)
+    .map(lane => @masks[mask.number].is_active[lane] and @address(cells, lane) == address)
+}

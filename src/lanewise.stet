@@ -153,6 +153,23 @@ pub spec fn total_before(
   op.apply(total, values[lane - 1]) catch _ { return none }
 }
 
+pub proof fn idle_tail_adds_nothing(
+  end: Int,
+  op: BinaryOp,
+  start: Int,
+  values: [Int],
+  is_active: [Bool],
+) {
+  require 0 <= end <= values.size, values.size == is_active.size
+  require Int.min_value() <= start <= Int.max_value()
+  require every lane in end..is_active.size { not is_active[lane] }
+
+  claim every lane in end..=values.size {
+    total_before(lane, op, start, values, is_active)
+      == total_before(end, op, start, values, is_active)
+  }
+}
+
 pub fn keep_where(condition: Condition, a: [Int], b: [Int], edit mask: LaneSet) {
   proved require a.size == mask.is_active.size, b.size == a.size
 

@@ -4,6 +4,7 @@
 // constant time, and a program that runs off the end of one array faults before it reaches another.
 
 import ./lane_set { LaneSet }
+import ./lanewise
 import ./word { BinaryOp, Fault }
 
 const cell_bits = 40
@@ -201,6 +202,13 @@ pub spec fn Addresses.covers(self, lanes: Int) -> Bool {
   if self is :indexed(_, indexes) { indexes.size == lanes } else { true }
 }
 
+// Says of each lane whether it's active and points to an address.
+pub spec fn Addresses.lanes_at(self, address: Int, is_active: [Bool]) -> List<Bool> {
+  require @covers(is_active.size), is_active.size <= 1 << 48
+
+  range_list(0, is_active.size).map(lane => is_active[lane] and @at(lane) == address)
+}
+
 // True if one array has `size` cells from an address on, so that they can be copied as a block.
 fn Memory.has_run(self, first: Int, size: Size) -> Bool {
   claim if result {
@@ -310,6 +318,36 @@ internal fn Memory.accumulate_lanes(
 ) fails Fault {
   proved require to.covers(mask.is_active.size), values.size == mask.is_active.size
 
+  spec before = old self
+
+  claim fails == any lane, active in mask.is_active {
+    active and before.accumulate_fault(op, to.at(lane), values[lane]) is not none
+  }
+
+  claim if fails { identical(self, before) }
+  claim @has_layout_of(before)
+  claim every address: Int { @store_fault(address) == before.store_fault(address) }
+  claim every address: Int {
+    @get(address) == before.get(address)
+      or any lane, active in mask.is_active { active and to.at(lane) == address }
+  }
+
+  // The fault is that of the first active lane that has one.
+  claim if fails fault {
+    any lane, active in mask.is_active {
+      active
+        and before.accumulate_fault(op, to.at(lane), values[lane]) == fault
+        and every earlier in 0..lane {
+          if mask.is_active[earlier] {
+            before.accumulate_fault(op, to.at(earlier), values[earlier]) is none
+          }
+        }
+    }
+  }
+
+  // Each cell is reduced with just the active lanes that point to it.
+  claim if succeeds { @has_totals_from(before, values.size, op, to, mask, values) }
+
   // No fault depends on what a cell holds, so they can all be found before anything is written.
   for lane in 0..mask.end {
     if not mask.is_active[lane] { continue }
@@ -318,9 +356,57 @@ internal fn Memory.accumulate_lanes(
   }
 
   for lane in 0..mask.end {
+    invariant @has_totals_from(before, lane, op, to, mask, values)
+
     if not mask.is_active[lane] { continue }
-    address = to.at(lane)
-    edit cell = @arrays[array_index(address)].cells[cell_index(address)]
-    cell = op.apply(cell, values[lane])
+    cell = @get(to.at(lane)) else panic("every active lane's cell is mapped")
+    @store(to.at(lane), op.apply(cell, values[lane]))
+  }
+
+  prove every address: Int {
+    if before.get(address) is some(start) {
+      @get(address) == lanewise.total_before(
+        values.size,
+        op,
+        start,
+        values,
+        to.lanes_at(address, mask.is_active),
+      )
+    }
+  } by {
+    lanewise.idle_tail_adds_nothing(
+      mask.end,
+      op,
+      before.get(address) else 0,
+      values,
+      to.lanes_at(address, mask.is_active),
+    )
+  }
+}
+
+spec fn Memory.accumulate_fault(self, op: BinaryOp, address: Int, value: Int) -> Fault? {
+  require Int.min_value() <= address <= Int.max_value()
+
+  if @store_fault(address) is some(fault) { return fault }
+  if op is :divide | :remainder and value == 0 { :division_by_zero } else { none }
+}
+
+// True if this is `before` once the lanes that come before `end` have been accumulated.
+spec fn Memory.has_totals_from(
+  self,
+  before: Memory,
+  end: Int,
+  op: BinaryOp,
+  to: Addresses,
+  mask: LaneSet,
+  values: [Int],
+) -> Bool {
+  require to.covers(mask.is_active.size), end <= values.size, values.size == mask.is_active.size
+
+  every address: Int {
+    if before.get(address) is some(start) {
+      @get(address)
+        == lanewise.total_before(end, op, start, values, to.lanes_at(address, mask.is_active))
+    }
   }
 }

@@ -56,11 +56,14 @@ spec fn agree_where_active(
         (every number in 0..register_count {
           one.vectors[number][lane] == other.vectors[number][lane]
         })
-          and if operation is :load(_, cells) | :load_tentative(_, _, cells) | :store(_, cells) {
-            address = start.address(cells, lane)
-            one.memory.get(address) == other.memory.get(address)
-              and one.memory.store_fault(address) == other.memory.store_fault(address)
-          }
+          and if operation is :load(_, cells)
+              | :load_tentative(_, _, cells)
+              | :store(_, cells)
+              | :accumulate(_, _, cells) {
+                address = start.address(cells, lane)
+                one.memory.get(address) == other.memory.get(address)
+                  and one.memory.store_fault(address) == other.memory.store_fault(address)
+              }
       }
     }
 }
@@ -88,9 +91,11 @@ spec fn Core.results_from(self, before: Core, operation: LaneOp, mask: Mask) -> 
     and @has_vectors_from(before, operation, mask)
     and @has_scalars_from(before, operation, mask)
     and @has_stores_from(before, operation, mask)
+    and @has_totals_from(before, operation, mask)
     and every address: Int {
       @memory.store_fault(address) == before.memory.store_fault(address)
-        and (operation is :store(_, _) or @memory.get(address) == before.memory.get(address))
+        and (operation is :store(_, _) | :accumulate(_, _, _)
+          or @memory.get(address) == before.memory.get(address))
     }
 }
 
@@ -120,6 +125,10 @@ proof fn results_agree(
   }
 
   if operation is :store(from, to) { stores_agree(one, other, start, other_start, from, to, mask) }
+  if operation is :accumulate(op, from, to) {
+    accumulates_agree(one, other, start, other_start, op, from, to, mask)
+  }
+
   prove one.masks[mask.number].is_active == other.masks[mask.number].is_active
 }
 
@@ -152,6 +161,43 @@ proof fn stores_agree(
 
     prove one.memory.get(start.address(to, last)) == start.vectors[from.number][last]
     prove other.memory.get(other_start.address(to, last)) == other_start.vectors[from.number][last]
+  }
+}
+
+proof fn accumulates_agree(
+  one: Core,
+  other: Core,
+  start: Core,
+  other_start: Core,
+  op: BinaryOp,
+  from: Vector,
+  to: Address,
+  mask: Mask,
+) {
+  accumulate = LaneOp.accumulate(op, from, to)
+
+  require agree_where_active(start, other_start, start, accumulate, mask)
+  require one.results_from(start, accumulate, mask),
+    other.results_from(other_start, accumulate, mask)
+
+  claim every lane in 0..start.lanes {
+    if start.masks[mask.number].is_active[lane] {
+      one.memory.get(start.address(to, lane)) == other.memory.get(start.address(to, lane))
+    }
+  } by {
+    address = start.address(to, lane)
+    sharing = start.lanes_at(address, to, mask)
+    prove sharing == other_start.lanes_at(address, to, mask)
+    if start.memory.get(address) is some(cell) {
+      totals_agree(
+        start.lanes,
+        op,
+        cell,
+        start.vectors[from.number],
+        other_start.vectors[from.number],
+        sharing,
+      )
+    }
   }
 }
 
