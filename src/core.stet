@@ -1,6 +1,6 @@
 // The registers and memory of a running machine, and what each instruction does to them.
 
-part lane_spec, never_reads, scalar_spec
+part accumulate_proofs, lane_spec, never_reads, scalar_spec
 
 import ./isa { Address, Instruction, LaneOp, Lanes, Mask, Scalar, Vector, register_count }
 import ./lane_set { LaneSet }
