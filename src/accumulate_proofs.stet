@@ -113,8 +113,6 @@ proof fn lanes_follow_elements(
 
   if lane > 0 {
     lanes_follow_elements(state, lane - 1, address, op, from, to, mask, first, elements, done)
-    prove state.active_before(lane, mask)
-      == state.active_before(lane - 1, mask) + Int(state.masks[mask.number].is_active[lane - 1])
   }
 }
 

@@ -152,7 +152,7 @@ proof fn stores_agree(
     }
   } by {
     last = start.last_lane_at(start.address(to, lane), to, mask, start.lanes)
-    prove last >= 0
+    prove last >= 0  // This lane points there, if no later one does.
     prove every each in 0..start.lanes {
       if start.masks[mask.number].is_active[each] {
         start.address(to, each) == other_start.address(to, each)
@@ -160,6 +160,8 @@ proof fn stores_agree(
     }
 
     prove one.memory.get(start.address(to, last)) == start.vectors[from.number][last]
+
+    // The same lane wins in the other core.
     prove other.memory.get(other_start.address(to, last)) == other_start.vectors[from.number][last]
   }
 }
