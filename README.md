@@ -67,12 +67,51 @@ addresses around an array are unmapped.
 | `reduce` | Fold the active lanes into a scalar, in order |
 | `load`, `store` | Move cells that are `:consecutive`, `:strided` or `:indexed` (a gather or a scatter) |
 | `load_tentative` | Load up to the first fault, count the lanes loaded, and mask off the rest |
+| `accumulate` | Fold each active lane into its cell, in order, so that lanes can share a cell |
 
 src/builder.stet describes each call, and src/word.stet lists the operations and conditions.
 `encode` and `decode` convert a program to and from its binary.
 
 To run at one length, call `Machine.new(job, lanes)` and then `run()`. `run(1)` takes a single step,
 and `scalar`, `vector`, `mask`, `memory` and `usage` show the machine's state.
+
+### Regridding
+Regridding adds many fine cells into one coarse cell. A gather, an add and a scatter would lose mass,
+since only the last lane to store to a cell counts. `accumulate` takes any operation that `reduce`
+does, and then what `store` takes. Its active lanes take turns from the lowest, and each replaces its
+cell with "cell op lane's value". So a cell gets a scalar loop's bits at every length, even for floats.
+
+```stet
+(fine, targets, coarse, count) = (x(0), x(1), x(2), x(3))
+strip = Strip { index: x(4), size: x(5), mask: m(0) }
+
+// coarse[targets[n]] += fine[n]
+var code = Builder.new()
+code.for_each_strip(strip, count, (edit body) => {
+  body.load(v(0), strip.of(fine), strip.mask)
+  body.load(v(1), strip.of(targets), strip.mask)
+  body.accumulate(:add_float, v(0), :indexed(coarse, v(1)), strip.mask)
+})
+
+var job = Job { program: code.finish(), memory: Memory.new() }
+job.arguments = [
+  (fine, job.memory.add_floats("fine", List.filled(1000, 1.0))),
+  (targets, job.memory.add_ints("targets", List.filled_by(1000, cell => cell / 4))),
+  (coarse, job.memory.add_floats("coarse", List.filled(250, 0.0))),
+  (count, 1000),
+]
+
+for run in Survey.run(job, [1, 4], max_steps: 1_000_000).runs {
+  if run.memory.floats("coarse") is some(masses) { Console.print("{run.lanes}: {masses.sum()}") }
+}
+```
+```text
+1: 1000
+4: 1000
+```
+
+A loop can still depend on the length if its body has another instruction that reads or writes the
+cells that it accumulates into, since each instruction finishes a whole strip before the next begins.
 
 ## Verdicts
 | `survey.verdict()` | Meaning |
@@ -170,12 +209,18 @@ These are proved for every length, mask and state of the machine:
   active lanes, stored cells and lane usage. That's about what a program can see, and not about which
   bytes the emulator itself touches.
 - **A masked-off lane never writes.** It keeps its value in every vector, and a vector instruction
-  changes a cell only by storing an active lane's value at that lane's address.
+  changes a cell only by storing or accumulating an active lane's value at that lane's address.
 - **A masked-off lane never faults.** A vector instruction other than a tentative load traps exactly
   when one of its active lanes faults, and the trap names the first.
 - **A tentative load traps exactly when its first active lane faults.** Otherwise it loads the active
   lanes before the first fault and no others, and its count and its mask report just those.
 - **An instruction that traps changes no register and no cell.**
+- **An accumulate that doesn't trap keeps up with a scalar loop.** If memory is as that loop leaves it
+  after some elements, and the active lanes hold the next ones in order, then every cell gets the bits
+  that the loop leaves after those too, for every operation.
+- **Lanes that accumulate into one cell each count exactly once.** The cell is reduced with just the
+  active lanes that point to it, in order. Adding 1 from each raises it by their number. No register
+  changes.
 - Each active lane computes and compares as a scalar instruction would, a reduction goes in order, and
   a store's last active lane at an address wins.
 - `fit`, `mask_first` and `mask_all` use the machine's whole length, and masks are combined and
@@ -193,6 +238,9 @@ step, at ten lengths:
 - What each operation and condition makes of its words. The proofs share that code, in src/word.stet.
 - That a longer run does what its single steps do, and the totals and shares of lane usage.
 - That a Machine's `vector`, `mask` and `memory` show the state that the proofs are about.
+
+It's only tested that a whole strip loop of accumulates matches a program of scalar instructions, for
+every operation at six lengths, and that an accumulate keeps up with a million lanes or cells.
 
 ### A survey
 These are proved for every job, list of lengths and `max_steps`:
