@@ -200,14 +200,19 @@ takes about 40 ms if every cell differs.
 
 ## What's proved, and what's only tested
 It's proved that `decode` never panics, whatever its bytes, and that an instruction never does unless
-a 64-bit usage counter overflows. The other proofs are about calls that return.
+a 64-bit usage counter overflows. Both assume that memory doesn't run out. The other proofs are about
+calls that return.
+
+All of the proofs take these for granted, and they're only tested:
+- The arithmetic itself, in src/word.stet: each operation and condition, and converting a float to and
+  from a word.
+- That `x`, `v`, `m` and the other small functions in anywidth.stet pass on what they're given.
 
 ### An instruction
 These are proved for every length, mask and state of the machine:
 - **A masked-off lane never reads.** Change what masked-off lanes hold, and change or unmap any cell
-  that no active lane points to. A vector instruction still gives the same fault, scalars, mask,
-  active lanes, stored cells and lane usage. That's about what a program can see, and not about which
-  bytes the emulator itself touches.
+  that no active lane points to. A vector instruction still has the same results, trap and lane usage.
+  That's about what a program can see, and not about which bytes the emulator itself touches.
 - **A masked-off lane never writes.** It keeps its value in every vector, and a vector instruction
   changes a cell only by storing or accumulating an active lane's value at that lane's address.
 - **A masked-off lane never faults.** A vector instruction other than a tentative load traps exactly
@@ -215,11 +220,9 @@ These are proved for every length, mask and state of the machine:
 - **A tentative load traps exactly when its first active lane faults.** Otherwise it loads the active
   lanes before the first fault and no others, and its count and its mask report just those.
 - **An instruction that traps changes no register and no cell.**
-- **An accumulate that doesn't trap keeps up with a scalar loop.** If memory is as that loop leaves it
-  after some elements, and the active lanes hold the next ones in order, then every cell gets the bits
-  that the loop leaves after those too, for every operation.
-- **Lanes that accumulate into one cell each count exactly once.** The cell is reduced with just the
-  active lanes that point to it, in order. Adding 1 from each raises it by their number. No register
+- **Accumulating gives each cell the bits that a scalar loop would,** for every operation. That's
+  proved for one `accumulate` that doesn't trap, and only tested for a whole strip loop of them.
+- **Lanes that accumulate into one cell each count exactly once,** from the lowest up. No register
   changes.
 - Each active lane computes and compares as a scalar instruction would, a reduction goes in order, and
   a store's last active lane at an address wins.
@@ -229,18 +232,16 @@ These are proved for every length, mask and state of the machine:
   one that it names.
 - An instruction adds to its usage the lanes that were active, or those that a tentative load loaded.
 - `run(1)` carries out the next instruction, passes on its fault and follows its branch.
-- A new memory has nothing mapped, and adding an array maps just its cells, with the access that it
-  was given. That fails exactly when its name is taken. `ints` and `floats` return all that a program
-  could load from the array with that name.
+- A new memory has nothing mapped. Adding an array maps just its cells, with the access that you gave
+  it, and fails exactly when its name is taken. `ints` and `floats` return all of the named array.
 
 These are only tested, by examples and by comparing random programs with a plain model after every
 step, at ten lengths:
-- What each operation and condition makes of its words. The proofs share that code, in src/word.stet.
 - That a longer run does what its single steps do, and the totals and shares of lane usage.
 - That a Machine's `vector`, `mask` and `memory` show the state that the proofs are about.
 
-It's only tested that a whole strip loop of accumulates matches a program of scalar instructions, for
-every operation at six lengths, and that an accumulate keeps up with a million lanes or cells.
+A strip loop of accumulates is tested against a program of scalar instructions, for every operation at
+six lengths. An accumulate's speed is tested on a million lanes or cells.
 
 ### A survey
 These are proved for every job, list of lengths and `max_steps`:
@@ -252,10 +253,10 @@ These are proved for every job, list of lengths and `max_steps`:
 - **The verdict is `:length_dependent` exactly when the job finishes differently at two of those
   lengths.** It's `:agrees` exactly when all the runs halted with the same memory and listed scalars,
   and `:always_traps` exactly when they all had the same trap, in each case at two lengths or more.
-- Each listed difference names two runs that really differ, with the right array, first cell and
-  count, or a scalar in which they differ. The list has every ending that differs from that of the
-  first run that finished, and every array and listed scalar in which a run that halted differs from
-  the first that did.
+- Each of `differences()` is real: its two runs differ in the ending, array or scalar that it names.
+  For an array, its first cell and its count are right.
+- No difference is left out. Endings are compared with the first run that halted or trapped, and arrays
+  and listed scalars with the first that halted.
 
 It's only tested that the differences come in order and once each, that the report is right, and that
 time keeps in step with the size of a job, up to 100,000 arrays or instructions.
@@ -263,24 +264,28 @@ time keeps in step with the size of a job, up to 100,000 arrays or instructions.
 ### An assessment
 These are proved for every survey and list of tolerances:
 - **It passes only if every run halted, and every cell is close enough.** That means that the cell has
-  the same bits in all the runs, or is ignored, or has all its values between two of them that are
-  within its limits.
+  the same bits in all the runs, or is ignored, or has a lowest and a highest value that are within
+  its limits.
 - **A result is called outside only when two runs that halted are too far apart in it.** Each finding's
   two values differ, and are what runs of those lengths halted with in that cell. Every result that
   differs has a finding.
 - **With no tolerances, it passes exactly when the survey agrees.**
 - It fails exactly when a run trapped or a result is outside. Otherwise it passes exactly when every
   run halted, at two lengths or more.
-- A list is refused exactly when it has a bad tolerance, and the failure gives the first, with its
-  first reason. A survey knows its job's results and their formats, even if it has no runs.
+- A list is refused exactly when it has a bad tolerance, even if the survey has no runs. The failure
+  gives the first bad one, and the first reason that applies to it.
 
 These are only tested, by examples and by comparing random jobs with a plain model:
 - The findings' order and counts, that each comes once, and whether it says ignored or within.
-- Which cell is the worst, that its two values are its lowest and highest, the spread that's shown, and
-  that each value's run is the first to have it.
-- That rounding never puts two values further apart than two others that enclose them.
+- Which cell a finding shows as the worst, with its lowest and highest values, its spread, and the first
+  run to have each value.
+- That, even with rounding, no two of a cell's values are further apart than its lowest and highest.
 
-Its report is tested by examples, and its time on 100,000 arrays or cells and on 50,000 runs.
+These are only tested, by examples:
+- That `Tolerance.limit` and `Tolerance.ignore` make the tolerance that you asked for.
+- That `add_ints` marks its array as integers and `add_floats` as floats, which decides whether it can
+  have limits.
+- The report, and an assessment's speed on 100,000 arrays or cells and on 50,000 runs.
 
 ### Binaries and Builder
 It's proved that **every program's binary reads back as the same program.**
