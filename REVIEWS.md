@@ -33,3 +33,54 @@ The first five give no warning.
 
 Two accumulates into one cell in a loop's body can depend on the length, as README.md warns. The survey
 flagged that, so it needs no decision.
+
+## 2027-01-08, at 282fcc7 (a second look, where the first didn't)
+**One bug found.** It stops a caller from shipping. I found no wrong answer from the emulator.
+
+### Bug: a program that runs a survey can't be released
+- **Input.** Make a project with `stet new app tool`. In it, run
+  `stet add PATH/TO/anywidth climate/anywidth`, as README.md says. Empty src/ and test/, put README.md's
+  first example in src/main.stet, unchanged, and run `stet release`.
+- **The right answer** is a released program in out/. SPEC.md asks for "a package that other programs
+  import", and a release is the only build that's meant for shipping. The example has no claim or `must`
+  line of its own.
+- **What it did.** After about a minute it exited with 1, and built nothing:
+  ```text
+  release: FAILED: 2 claims aren't proved (deps/climate.anywidth/src/lanewise.stet:167, deps/climate.anywidth/src/survey.stet:32).
+  ```
+  So did `stet release --thorough --fresh`, and a second, larger caller that runs surveys. The caller's
+  `stet prove` says NOT READY, for the same two claims.
+- **What does work.** The example's `stet run` and `stet build` pass, and so does `stet prove deps`,
+  though the release still fails after it. The package's own `stet release` passes, and its gate did, so
+  neither shows this. A small caller that uses only `Machine` is released.
+- It's older than `accumulate`. With the package at dbb14f5, the release fails on survey.stet:32 alone.
+
+### What I tried
+- 100 whole routines with known answers, each at 18 lengths from 1 to 1,000: a sparse matrix product,
+  lanes that each loop their own number of times, a backward tentative scan, and nested strip loops.
+  Each run was also paused, copied and resumed, and given exactly enough steps and one too few.
+- Every operation and condition on 32 awkward words, with signaling and negative NaNs. These and the
+  routines gave the same output in plain, `--dev`, `--no-avx512` and JavaScript builds.
+- 200,000 assessments at the edge of their limits, with ties, from subnormals to 1e308, against Python.
+  The outcomes, worst values and lengths all matched, and each float in a report read back exactly.
+- The limit of 2^23 - 1 arrays (9 s) and one more, which panics. A program of 8 million instructions (1 s).
+- Each character below U+2100 in an array's name, in a trap, a difference and a finding. A trap's row
+  drops U+061C, U+200E and U+200F, where the other lines show U+FFFD. That's cosmetic.
+- Strip loops whose bodies fail, jump out and back, load tentatively, or share a mask with an inner loop.
+  `finish` refused the first, and a survey at 1, 2, 4 and 8 lanes flagged each of the others.
+- The demo and its benchmark.
+
+### More gaps for the owner to decide
+None is a bug, since each follows a rule that the owner gave or README.md states, or is fair as it is.
+1. **An integer that's marked as a float passes almost any absolute limit, with no warning.** A count was
+   1,000 at 1 lane and 250 at 4. Listed as `:floats`, or stored in an array of floats, it passed with
+   `absolute: 1e-12`, as "3.705e-321 apart". Listed as `:ints`, that limit is refused. Yet README.md and
+   NOTES.md still say that the choice affects only how a report shows a scalar.
+2. **Each run copies the read-only arrays too.** A survey of one read-only grid of 100 MB took 0.5 GB at 4
+   lengths and 6 GB at 64. So a grid of a few GB can run out of memory, and stop the caller's program.
+3. **Rounding can turn a failure into a pass with a relative limit under 1 too,** though README.md warns
+   only of those over 1. With `absolute: 12.995442111531826` and `relative: 0.9`, the values
+   9.212405648949533 and -37.83036462582294 failed, and passed once -37.830364625822945 was added. I saw
+   it only within rounding of the limit.
+4. **`copy_mask` takes time for the whole register, however few lanes are active.** 100,000 rows of 10
+   cells took 0.02 s at 1,024 lanes and 15 s at a million. With no `copy_mask` or comparison, that was 0.1 s.
