@@ -150,7 +150,12 @@ pub spec fn total_before(
   if lane <= 0 { return start }
   total = try total_before(lane - 1, op, start, values, is_active)
   if not is_active[lane - 1] { return total }
-  op.apply(total, values[lane - 1]) catch _ { return none }
+
+  // A proof's numbers have no limit, but `apply` takes a word. This package's own proofs pass
+  // without this test, and a caller's release doesn't.
+  value = values[lane - 1]
+  if not (Int.min_value() <= value <= Int.max_value()) { return none }
+  op.apply(total, value) catch _ { return none }
 }
 
 pub proof fn idle_tail_adds_nothing(
