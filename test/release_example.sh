@@ -1,7 +1,7 @@
 #!/bin/sh
 # README.md's first example is released in a project of its own, and prints what README.md shows.
 set -eu
-. test/callers/new_project.sh
+. test/new_project.sh
 
 first_block() {
   awk -v fence='```'"$1" 'inside && /^```/ { exit } inside; $0 == fence { inside = 1 }' \

@@ -1,7 +1,7 @@
 #!/bin/sh
 # A caller that saves, runs, surveys and assesses a regridding is released in a project of its own.
 set -eu
-. test/callers/new_project.sh
+. test/new_project.sh
 
 release_caller regridding.stet
 out/main > printed.txt

@@ -1,7 +1,7 @@
 #!/bin/sh
 # A caller whose claims rely on each part of the package is released in a project of its own.
 set -eu
-. test/callers/new_project.sh
+. test/new_project.sh
 
 release_caller relying.stet
 out/main > printed.txt

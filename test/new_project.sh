@@ -10,8 +10,8 @@ cd "$project"
 stet new . tool empty
 stet add "$package" climate/anywidth
 
-# Releases one of the programs in test/callers/, as out/main.
+# Releases one of the programs in tests/callers/, as out/main.
 release_caller() {
-  sed 's|^import anywidth|import climate/anywidth|' "$package/test/callers/$1" > src/main.stet
+  sed 's|^import anywidth|import climate/anywidth|' "$package/tests/callers/$1" > src/main.stet
   stet release
 }
