@@ -22,6 +22,8 @@ None.
 12. Accumulating gives each cell the bits that a scalar loop over the same elements would, at every
     length, even for floats.
 13. When lanes accumulate into the same cell, each counts exactly once.
+14. A program that imports the package can be released, whichever parts of it the program uses.
+15. No run of a survey changes its job's memory, or another run's.
 
 ## Other rules that a user would notice
 - Scalars that aren't arguments and all vectors start at 0, and all masks start with no active lane.
@@ -67,7 +69,11 @@ None.
 - A finding's line has commas in its lengths and counts, as in 1,200, but not in its values or spread.
 - A report rounds lane usage to one decimal, so 99.99% shows as 100.0%.
 - A report shows each control character in an array's name as U+FFFD.
-- A machine takes about 300 bytes for each lane. Running out of memory stops the caller's program.
+- A machine takes about 300 bytes for each lane, and its own copy of each writable array. No machine,
+  run or copy of a job takes more memory for a read-only array's cells. Running out of memory stops the
+  caller's program.
+- A memory with a read-only array can't be a caller's `const`, since Stet's constants can't hold
+  shared values. Its cells can be, and a function can add them.
 - `max_steps` is optional, with no default limit, so a program that loops forever at one length hangs
   a survey that has none.
 - A binary has no checksum, so a flipped bit in a constant or a register's number can read back as

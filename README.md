@@ -52,7 +52,9 @@ number of lanes, from 1 up. A scalar, a lane and a memory cell each hold a 64-bi
 operation reads as an integer or, if its name ends in `_float`, as a double.
 
 Memory is a set of named arrays, each writable or `:read_only`. An address counts cells, and the
-addresses around an array are unmapped.
+addresses around an array are unmapped. `memory.ints(name)` and `memory.floats(name)` copy an array's
+cells out. `memory.named(name)` lends the array itself, with its `name`, `format`, `access()` and
+`cells()`.
 
 | Builder's calls | What they do |
 |-|-|
@@ -122,8 +124,9 @@ cells that it accumulates into, since each instruction finishes a whole strip be
 | `:inconclusive` | None differ, but a run reached `max_steps`, or there weren't two different lengths |
 
 A verdict is only about the input and the lengths that you tried. Give a `max_steps`, since a program
-may never end at some length. Each of `survey.runs` keeps its own copy of memory, and its lane usage
-for every instruction.
+may never end at some length. Each of `survey.runs` keeps its memory, and its lane usage for every
+instruction. A run has its own copy of each writable array, but all of them share the job's read-only
+ones, so **add a large input grid as `:read_only`.**
 
 ### Results in scalars
 If a program leaves an answer in a scalar, as a reduction does, list it in the job's `result_scalars`.
@@ -259,7 +262,8 @@ These are proved for every job, list of lengths and `max_steps`:
   and listed scalars with the first that halted.
 
 It's only tested that the differences come in order and once each, that the report is right, and that
-time keeps in step with the size of a job, up to 100,000 arrays or instructions.
+time keeps in step with the size of a job, up to 100,000 arrays or instructions. That read-only arrays
+aren't copied is tested too, on random jobs and on a grid of 100 MB at 64 lengths.
 
 ### An assessment
 These are proved for every survey and list of tolerances:

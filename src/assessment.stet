@@ -162,7 +162,7 @@ fn sample_of(run: Run, subject: Subject) -> Sample {
   match subject {
     :array(name) => {
       array = run.memory.named(name) else panic("every run has the same arrays")
-      Sample { lanes: run.lanes, cells: :array(array.cells) }
+      Sample { lanes: run.lanes, cells: :array(array.cells()) }
     }
     :scalar(register) => Sample { lanes: run.lanes, cells: :scalar(run.scalars[register]) }
   }

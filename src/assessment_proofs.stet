@@ -3,7 +3,7 @@
 part of assessment
 
 spec fn size_in(run: Run, subject: Subject) -> Int {
-  if subject is :array(name) { run.memory.named(name)?.cells.size else 0 } else { 1 }
+  if subject is :array(name) { run.memory.named(name)?.cells().size else 0 } else { 1 }
 }
 
 proof fn have_same_arrays(a: Run, b: Run) {
@@ -41,7 +41,7 @@ proof fn runs_match(a: Run, b: Run) {
     == (a.memory == b.memory and a.scalars == b.scalars)
 
   prove every at, array in a.memory.arrays {
-    match_in(a, b, :array(array.name)) == (array.cells == b.memory.arrays[at].cells)
+    match_in(a, b, :array(array.name)) == (array.cells() == b.memory.arrays[at].cells())
   }
 
   prove every register: Scalar {

@@ -23,7 +23,7 @@ internal spec fn readings(runs: [Run], subject: Subject, index: Int) -> [Reading
 // A cell that the job doesn't have reads as 0 in every run, so it never differs.
 internal spec fn reading_in(run: Run, subject: Subject, index: Int) -> Reading {
   bits = match subject {
-    :array(name) => run.memory.named(name)?.cells.get(index) else 0
+    :array(name) => run.memory.named(name)?.cells().get(index) else 0
     :scalar(register) => if index == 0 { run.scalars.get(register) else 0 } else { 0 }
   }
 

@@ -13,7 +13,7 @@ spec fn Survey.bears_out(self, difference: Difference) -> Bool {
         and match difference.place {
           :ending => true
           :cells(_, _, _) => any at, array in a.memory.arrays {
-            describes(difference.place, array.name, array.cells, b.memory.arrays[at].cells)
+            describes(difference.place, array.name, array.cells(), b.memory.arrays[at].cells())
           }
           :scalar(register) => differ_in(a, b, register)
         }
@@ -58,11 +58,11 @@ spec fn Survey.has_every_array(self, found: [Difference]) -> Bool {
 }
 
 spec fn is_same_or_listed(found: [Difference], a: Run, b: Run, at: Int) -> Bool {
-  (array, others) = (a.memory.arrays[at], b.memory.arrays[at].cells)
-  array.cells == others or any each in found {
+  (array, others) = (a.memory.arrays[at], b.memory.arrays[at].cells())
+  array.cells() == others or any each in found {
     each.lanes == a.lanes
       and each.other_lanes == b.lanes
-      and describes(each.place, array.name, array.cells, others)
+      and describes(each.place, array.name, array.cells(), others)
   }
 }
 

@@ -15,10 +15,36 @@ pub type Access = writable | read_only
 // How a report shows an array's words, or a scalar's. The processor ignores it.
 pub type Format = ints | floats
 
-pub data Array { name: Text, format: Format, access: Access, cells: List<Int> }
+pub type Array { pub readonly name: Text, pub readonly format: Format, storage: Storage }
+
+pub Array is Equal
+
+// Every copy of a memory shares its read-only cells, and owns its writable ones. Those aren't
+// Frozen too, since in some builds each edit of a Frozen copies all of it.
+type Storage = writable(List<Int>) | read_only(Frozen<List<Int>>)
+
+fn Array.new(name: Str, format: Format, access: Access, take cells: List<Int>) -> Array {
+  storage: Storage = match access {
+    :writable => :writable(cells)
+    :read_only => :read_only(Frozen.of(cells))
+  }
+
+  Array { name, format, storage }
+}
+
+pub inline fn Array.access(self) -> Access {
+  if @storage is :writable(_) { :writable } else { :read_only }
+}
+
+pub inline fn Array.cells(self) -> [Int] {
+  match @storage {
+    :writable(cells) => cells
+    :read_only(shared) => shared.value
+  }
+}
 
 pub type Memory { pub readonly arrays: List<Array>, positions: Map<Text, Size> = Map() }
-  claim every array in @arrays { array.cells.size < array_spacing }
+  claim every array in @arrays { array.cells().size < array_spacing }
   claim @arrays.size * array_spacing <= Int.max_value()
   claim every at, array in @arrays { @positions.get(array.name) == at }
   claim every name, at in @positions { at < @arrays.size and @arrays[at].name == name }
@@ -46,7 +72,7 @@ pub fn Memory.add_ints(edit self, name: Str, values: [Int], access: Access = :wr
   claim if succeeds { @maps_also(old self, result, values, access) } else { self == old self }
   claim if succeeds { @names_also(old self, name, result) }
 
-  @add(Array { name, format: :ints, access, cells: copy values })
+  @add(Array.new(name, :ints, access, copy values))
 }
 
 // Adds an array, and returns the address of its first cell.
@@ -60,16 +86,16 @@ pub fn Memory.add_floats(edit self, name: Str, values: [F64], access: Access = :
     self == old self
   }
 
-  @add(Array { name, format: :floats, access, cells: values.map(word.from_float) })
+  @add(Array.new(name, :floats, access, values.map(word.from_float)))
 }
 
 fn Memory.add(edit self, take array: Array) -> Int {
-  require array.cells.size < array_spacing  // That's 8 TiB.
+  require array.cells().size < array_spacing  // That's 8 TiB.
 
   claim fails == (old self).has_name(array.name)
   claim if succeeds { @names_also(old self, array.name, result) }
   claim if succeeds {
-    @maps_also(old self, result, array.cells, array.access)
+    @maps_also(old self, result, array.cells(), array.access())
   } else {
     self == old self
   }
@@ -129,8 +155,8 @@ internal spec fn Memory.has_layout_of(self, other: Memory) -> Bool {
       twin = other.arrays[at]
       array.name == twin.name
         and array.format == twin.format
-        and array.access == twin.access
-        and array.cells.size == twin.cells.size
+        and array.access() == twin.access()
+        and array.cells().size == twin.cells().size
     }
 }
 
@@ -144,13 +170,13 @@ pub fn Memory.named(self, name: Str) -> read Array? {
 pub fn Memory.ints(self, name: Str) -> List<Int>? {
   claim if result is some(words) { @holds(name, words) } else { not @has_name(name) }
 
-  (try @named(name)).cells
+  (try @named(name)).cells()
 }
 
 pub fn Memory.floats(self, name: Str) -> List<F64>? {
   claim identical(result, @ints(name).map(words => words.map(word.to_float)))
 
-  (try @named(name)).cells.map(word.to_float)
+  (try @named(name)).cells().map(word.to_float)
 }
 
 // No array starts at 0, so a base register that was never set leads to a fault.
@@ -167,13 +193,13 @@ pub fn Memory.describe(self, address: Int) -> Text {
 
 // Returns the word at an address, or none if the address is unmapped.
 pub inline fn Memory.get(self, address: Int) -> Int? {
-  (try @arrays.get(array_index(address))).cells.get(cell_index(address))
+  (try @arrays.get(array_index(address))).cells().get(cell_index(address))
 }
 
 // Returns the fault that a store to an address would cause, if any.
 internal inline fn Memory.store_fault(self, address: Int) -> Fault? {
   if @get(address) is none { return :unmapped(address) }
-  if @arrays[array_index(address)].access is :read_only { :read_only(address) } else { none }
+  if @arrays[array_index(address)].access() is :read_only { :read_only(address) } else { none }
 }
 
 internal fn Memory.store(edit self, address: Int, value: Int) fails Fault {
@@ -184,8 +210,11 @@ internal fn Memory.store(edit self, address: Int, value: Int) fails Fault {
   claim every other: Int { @store_fault(other) == (old self).store_fault(other) }
   claim @has_layout_of(old self)
 
-  if @store_fault(address) is some(fault) { fail fault }
-  @arrays[array_index(address)].cells[cell_index(address)] = value
+  if @get(address) is none { fail :unmapped(address) }
+  match edit @arrays[array_index(address)].storage {
+    :writable(cells) => cells[cell_index(address)] = value
+    :read_only(_) => fail :read_only(address)
+  }
 }
 
 // The address of each lane of a vector instruction.
@@ -218,7 +247,7 @@ fn Memory.has_run(self, first: Int, size: Size) -> Bool {
     }
   }
 
-  @arrays.get(array_index(first)) is some(array) and cell_index(first) + size <= array.cells.size
+  @arrays.get(array_index(first)) is some(array) and cell_index(first) + size <= array.cells().size
 }
 
 // Loads the active lanes in order until one faults, and returns that lane.
@@ -242,7 +271,7 @@ internal fn Memory.load_until_fault(
 
   if from is :strided(first, 1) and mask.is_dense() and @has_run(first, mask.end) {
     start = cell_index(first)
-    out[..mask.end].copy_from(@arrays[array_index(first)].cells[start..start + mask.end])
+    out[..mask.end].copy_from(@arrays[array_index(first)].cells()[start..start + mask.end])
     return none
   }
 
@@ -293,9 +322,9 @@ internal fn Memory.store_lanes(edit self, to: Addresses, mask: LaneSet, values: 
   if to is :strided(first, 1)
       and mask.is_dense()
       and @has_run(first, mask.end)
-      and @store_fault(first) is none {
+      and edit @arrays[array_index(first)].storage is :writable(cells) {
     start = cell_index(first)
-    @arrays[array_index(first)].cells[start..start + mask.end].copy_from(values[..mask.end])
+    cells[start..start + mask.end].copy_from(values[..mask.end])
     return
   }
 

@@ -86,7 +86,7 @@ fn run_at(survey: Survey, positions: Map<Lanes, Size>, lanes: Lanes) -> read Run
 
 fn describe_cell(run: Run, name: Str, index: Size) -> Text {
   array = run.memory.named(name) else panic("a difference names an array")
-  describe_word(array.cells[index], array.format)
+  describe_word(array.cells()[index], array.format)
 }
 
 fn describe_scalar(survey: Survey, run: Run, register: Scalar) -> Text {

@@ -309,7 +309,7 @@ fn Survey.cell_differences(self) -> List<Difference> {
   for run in @runs {
     if run.ending is not :halted { continue }
     for at, array in reference.memory.arrays {
-      if compare_cells(array.name, array.cells, run.memory.arrays[at].cells) is some(place) {
+      if compare_cells(array.name, array.cells(), run.memory.arrays[at].cells()) is some(place) {
         found.push(Difference { lanes: reference.lanes, other_lanes: run.lanes, place })
       }
     }
