@@ -33,3 +33,21 @@ test "a caller sees each of the 32 registers of each kind" {
       == is_active.map(active => if active { Int(number) + 1 } else { 0 })
   }
 }
+
+test "a mask that's overwritten keeps none of its lanes, even if it's also an operand" {
+  var code = Builder.new()
+  code.mask_first(m(0), x(0))
+  code.mask_first(m(2), x(1))
+  code.mask_all(m(1))
+  code.mask_all(m(3))
+  code.copy_mask(m(1), m(0))
+  code.combine_masks(:either, m(3), m(0), m(2))
+  code.combine_masks(:only_first, m(2), m(2), m(0))
+
+  job = Job { program: code.finish(), memory: Memory.new(), arguments: [(x(0), 2), (x(1), 5)] }
+  var machine = Machine.new(job, 8)
+  expect machine.run() == :halted
+  expect machine.mask(m(1)) == List.filled_by(8, lane => lane <= 1)
+  expect machine.mask(m(3)) == List.filled_by(8, lane => lane <= 4)
+  expect machine.mask(m(2)) == List.filled_by(8, lane => 2 <= lane <= 4)
+}
