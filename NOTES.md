@@ -38,6 +38,8 @@ None.
   divisor is named before a later lane's bad address, but not before its own lane's.
 - An `accumulate` changes no register, and counts in steps and lane usage as a store does. Its time
   keeps in step with the number of lanes, whatever the arrays' sizes and however many lanes share a cell.
+- Copying or combining masks takes no time for the lanes beyond the last active one in the masks that
+  it reads and overwrites. The next such instruction may pay for clearing the one that's overwritten.
 - A tentative load with no active lane doesn't trap, and reports 0. One never stops early without a
   fault, as real processors may.
 - Arrays are 2^40 cells apart, so an array has to be smaller than that, and an index that large can

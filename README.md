@@ -244,7 +244,8 @@ step, at ten lengths:
 - That a Machine's `vector`, `mask` and `memory` show the state that the proofs are about.
 
 A strip loop of accumulates is tested against a program of scalar instructions, for every operation at
-six lengths. An accumulate's speed is tested on a million lanes or cells.
+six lengths. An accumulate's speed is tested on a million lanes or cells. That no instruction takes time
+for the lanes beyond its masks' last active one is tested on a million lanes too.
 
 ### A survey
 These are proved for every job, list of lengths and `max_steps`:

@@ -146,7 +146,7 @@ pub inline fn Core.execute(edit self, instruction: Instruction, edit tally: Tall
     :mask_first(to, count) => @masks[to.number].set_first(@fit(count))
     :mask_all(to) => @masks[to.number].set_first(@lanes)
     :combine_masks(op, to, a, b) => {
-      @spare_mask.set_combined(op, @masks[a.number].is_active, @masks[b.number].is_active)
+      @spare_mask.set_combined(op, @masks[a.number], @masks[b.number])
       swap(edit @spare_mask, edit @masks[to.number])
     }
     :count_active(to, mask) => @scalars[to.number] = @masks[mask.number].count

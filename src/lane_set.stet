@@ -80,18 +80,24 @@ pub inline fn LaneSet.retain(edit self, passes: fn(Size) -> Bool) {
   (@count, @end) = measure(@is_active[..@end])
 }
 
-pub simd fn LaneSet.set_combined(edit self, op: MaskOp, a: [Bool], b: [Bool]) {
-  require a.size == @is_active.size, b.size == @is_active.size
+pub simd fn LaneSet.set_combined(edit self, op: MaskOp, first: LaneSet, second: LaneSet) {
+  require first.is_active.size == @is_active.size, second.is_active.size == @is_active.size
 
-  claim every lane, active in @is_active { active == op.holds(a[lane], b[lane]) }
-
-  match op {
-    :both => for lane in 0..a.size { @is_active[lane] = a[lane] & b[lane] }
-    :either => for lane in 0..a.size { @is_active[lane] = a[lane] | b[lane] }
-    :only_first => for lane in 0..a.size { @is_active[lane] = a[lane] & (not b[lane]) }
+  claim every lane, active in @is_active {
+    active == op.holds(first.is_active[lane], second.is_active[lane])
   }
 
-  (@count, @end) = measure(@is_active)
+  // No operation makes a lane active that's masked off in both operands.
+  end = max(first.end, second.end)
+  (a, b) = (first.is_active[..end], second.is_active[..end])
+  match op {
+    :both => for lane in 0..end { @is_active[lane] = a[lane] & b[lane] }
+    :either => for lane in 0..end { @is_active[lane] = a[lane] | b[lane] }
+    :only_first => for lane in 0..end { @is_active[lane] = a[lane] & (not b[lane]) }
+  }
+
+  @is_active[end..max(end, @end)].fill(false)
+  (@count, @end) = measure(@is_active[..end])
 }
 
 // Returns the number of active lanes, and the position after the last of them.

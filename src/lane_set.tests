@@ -4,6 +4,13 @@ type Lane = u8 where it <= lanes
 type Pattern = [Bool; lanes]
 type Change = set_first(Lane) | cut_at(Lane) | retain(Pattern) | combine(MaskOp, Pattern, Pattern)
 
+fn mask_of(pattern: Pattern) -> LaneSet {
+  var mask = LaneSet.empty(lanes)
+  mask.set_first(lanes)
+  mask.retain(lane => pattern[lane])
+  mask
+}
+
 test "a mask agrees with a plain list of its active lanes" (changes: List<Change>) {
   every_lane = List.filled_by(lanes, lane => Int(lane))
   var mask = LaneSet.empty(lanes), model = List<Int>()
@@ -22,7 +29,7 @@ test "a mask agrees with a plain list of its active lanes" (changes: List<Change
         model.retain(lane => passes[lane])
       }
       :combine(op, a, b) => {
-        mask.set_combined(op, a, b)
+        mask.set_combined(op, mask_of(a), mask_of(b))
         model = every_lane.filter(lane => match op {
           :both => a[lane] and b[lane]
           :either => a[lane] or b[lane]
