@@ -47,8 +47,10 @@ None.
   can't share a name.
 - A run's results are its ending and, if it halts, its memory and the scalars that its job lists. A
   run that trapped or ran out of steps has no values for those scalars.
-- A scalar is listed as an integer or a float, which affects only how a report shows it. One that's
-  listed twice counts once, as it was first listed.
+- A scalar or an array is marked as integers or floats. That decides how a report shows it, how an
+  assessment orders and measures its values, and whether it can have limits. An assessment trusts the
+  marking, and a survey's verdict ignores it.
+- A scalar that's listed twice counts once, as it was first listed.
 - Results are compared by their bits, so a NaN agrees with the same NaN, -0 differs from 0, and a
   difference in a float's last bit counts.
 - Two traps differ if their instructions, their kinds or their addresses do. Runs with the same trap

@@ -142,8 +142,9 @@ for run in survey.runs {
 }
 ```
 
-Scalars are compared by their bits. `:ints` or `:floats` only says how a report shows one, as in
-`1 against 2 lanes: x2 is 0.25 against 0.75`. That difference's `place` is `:scalar(x(2))`.
+A survey compares scalars by their bits. `:ints` or `:floats` says how a report shows one, as in
+`1 against 2 lanes: x2 is 0.25 against 0.75`. That difference's `place` is `:scalar(x(2))`. It also
+says how an assessment measures the scalar, and whether it can have limits.
 
 ## Assessments
 A verdict goes by bits, so it flags rounding and work arrays too. To ask whether a routine is close
@@ -176,6 +177,11 @@ tolerance has to match bit for bit.**
 
 A cell has one allowance for all the runs. So **with a relative limit over 1, adding a length can turn
 a failure into a pass.** With `relative: 1.5`, -1 and 1 are outside, but -1, 1 and 10 are within.
+
+A word's bits can't tell what it is, so an assessment trusts how a scalar is listed, and whether an
+array came from `add_ints` or `add_floats`. **An integer that's marked as a float passes almost any
+absolute limit,** since its bits read as a tiny float. Counts of 1,000 and 250 are then 3.705e-321
+apart, and pass `absolute: 1e-12`. Mark a count as an integer, and such a limit is refused.
 
 | `assessment.outcome` | Meaning |
 |-|-|

@@ -7,7 +7,7 @@ import ./usage { Tally, Usage }
 import ./word { Fault }
 
 // A program and its input. Each argument sets a register, and the other registers start at 0.
-// `result_scalars` lists the scalars that hold its results, each with how a report should show it.
+// `result_scalars` lists the scalars that hold its results, each marked as an integer or a float.
 // One that's listed twice counts once, as it was first listed.
 pub data Job {
   program: Program,

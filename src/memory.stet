@@ -12,7 +12,8 @@ const array_spacing = 1 << cell_bits
 
 pub type Access = writable | read_only
 
-// How a report shows an array's words, or a scalar's. The processor ignores it.
+// How a report shows an array's words, or a scalar's, and how an assessment measures them. Nothing
+// checks it, and the processor ignores it.
 pub type Format = ints | floats
 
 pub type Array { pub readonly name: Text, pub readonly format: Format, storage: Storage }

@@ -21,7 +21,7 @@ pub data Run {
   scalars: Map<Scalar, Int> = Map(),
 }
 
-// `formats` says how to show each scalar that the job lists.
+// `formats` says whether each scalar that the job lists is an integer or a float.
 pub type Survey {
   pub readonly runs: List<Run>,
   pub readonly formats: Map<Scalar, Format>,

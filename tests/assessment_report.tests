@@ -1,4 +1,7 @@
-import anywidth { Assessment, Job, Lanes, Outcome, Survey, Tolerance, report_assessment, x }
+import anywidth {
+  Assessment, BadTolerance, Builder, Job, Lanes, Memory, Outcome, Survey, Tolerance,
+  report_assessment, x,
+}
 import ./assessment {
   Script, assess, fitting_then_dividing, float_array, scripted, statistics, with_work_array,
 }
@@ -158,4 +161,32 @@ test "README.md's assessment" {
       OUTSIDE: stats[1] is 1 at 1 lane and 2 at 2 lanes, 1 apart (3 cells differ, 2 outside)
       within: x2 is 0.25 at 1 lane and 0.75 at 2 lanes, 0.5 apart
     """
+}
+
+test "an assessment trusts how a result is marked, even an integer that's marked as a float" {
+  var code = Builder.new()
+  code.set(x(0), 1000)
+  code.fit(x(1), x(0))
+  code.scalar(:divide, x(2), x(0), x(1))
+  code.store_scalar(x(2), x(3))
+
+  var job = Job { program: code.finish(), memory: Memory.new(), result_scalars: [(x(2), :floats)] }
+  job.arguments.push((x(3), job.memory.add_floats("count", [0.0])))
+  tolerances = [
+    Tolerance.limit(:scalar(x(2)), absolute: 1e-12),
+    Tolerance.limit(:array("count"), absolute: 1e-12),
+  ]
+
+  values = "1.235e-321 at 4 lanes and 4.94e-321 at 1 lane, 3.705e-321 apart"
+  expect_report(assess(job, [1, 4], tolerances), :passed, [
+    "within: count[0] is {values} (1 cell differs)",
+    "within: x2 is {values}",
+  ])
+
+  job.result_scalars = [(x(2), :ints)]
+  expect assess(job, [1, 4], tolerances) fails BadTolerance {
+    at: 0,
+    reason: :limits_on_integers,
+    ..,
+  }
 }
