@@ -91,3 +91,21 @@ test "an array's name can't add lines to a report, or send codes to a terminal" 
   expect report(Survey.run(job, [1, 2])).lines()[4..]
     == ["  1 against 2 lanes: rain\u{fffd}\u{fffd}\u{fffd}[2J[0] is 1 against 2 (1 cell differs)"]
 }
+
+test "both lengths in a difference have commas, and values, indexes and the table's lengths don't" {
+  var fitting = job_of(100_000, (edit code) => code.fit(x(2), x(1)))
+  fitting.result_scalars = [(x(2), :ints)]
+  expect report(Survey.run(fitting, [1000, 2000])) == """
+    lanes  steps  lanes used  ending
+     1000      1           -  halted
+     2000      1           -  halted
+    The results DEPEND ON THE LENGTH.
+      1,000 against 2,000 lanes: x2 is 1000 against 2000
+    """
+
+  late_cell = marking([List.filled(1200, false) + [true]])
+  expect report(Survey.run(late_cell, [1000, 2000])).lines()[4..]
+    == ["  1,000 against 2,000 lanes: array0[1200] is 1000 against 2000 (1 cell differs)"]
+  expect report(Survey.run(unmasked_fill(1.5), [1000, 1])).lines()[4..]
+    == ["  1,000 against 1 lane: the runs end differently"]
+}
