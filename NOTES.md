@@ -70,7 +70,8 @@ None.
 - A finding's worst cell has the largest spread among those outside or, if none is, among those that
   differ. Ties go to the lowest index.
 - An assessment's time keeps in step with the number of runs times the number of cells.
-- A finding's line has commas in its lengths and counts, as in 1,200, but not in its values or spread.
+- A difference's or a finding's line has commas in its lengths and counts, as in 1,200, but not in its
+  values, index or spread. The table of runs has them in its steps, but not in its lengths.
 - A report rounds lane usage to one decimal, so 99.99% shows as 100.0%.
 - A report shows each control character in an array's name as U+FFFD.
 - A machine takes about 300 bytes for each lane, and its own copy of each writable array. No machine,

@@ -61,7 +61,8 @@ fn describe_fault(memory: Memory, fault: Fault) -> Text {
 }
 
 fn describe(survey: Survey, positions: Map<Lanes, Size>, difference: Difference) -> Text {
-  heading = "{difference.lanes} against {difference.other_lanes.with_noun("lane", "lanes")}"
+  other_length = difference.other_lanes.with_noun("lane", "lanes")
+  heading = "{difference.lanes.with_commas()} against {other_length}"
   run = run_at(survey, positions, difference.lanes)
   other_run = run_at(survey, positions, difference.other_lanes)
   match difference.place {
