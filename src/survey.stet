@@ -87,6 +87,9 @@ pub fn Survey.run(job: Job, lengths: [Lanes], max_steps: Int = no_step_limit) ->
     if not formats.has(register) { formats[register] = format }
   }
 
+  // Without this the proof of Survey's claims only just passes, and each caller has to find it too.
+  prove every register: Scalar { formats.has(register) == lists(job, register) }
+
   runs = lengths.map(lanes => run_once(job, lanes, max_steps))
   prove every at, run in runs { run == run_alone(job, lengths[at], max_steps) }
   prove every run in runs {
