@@ -308,6 +308,11 @@ These are only tested:
 - Each of Builder's calls adds the right instructions, and branches go to their labels.
 - A strip loop visits each element once, or else refuses its body. The test's bodies don't branch.
 
+### A caller's release
+A caller's `stet release` proves again the package's claims that its program depends on, and needs no
+extra step. That's only tested: `stet test --scripts` releases three callers, each in a new project.
+One is the first example above, and another has claims that rely on each part of the package.
+
 ### Checked at run time
 A caller's mistakes, which NOTES.md lists, are checked on every call, and each is tested to panic.
 Using a label with another Builder isn't checked.
