@@ -115,6 +115,54 @@ test "a regridding keeps all of its mass" {
   expect agreed(strip_loop(:add_float), fine, to, bits([0.0; 250])) == bits([4.0; 250])
 }
 
+// README.md warns about this.
+test "two accumulates into one cell in a loop's body can depend on the length" {
+  var code = Builder.new()
+  code.for_each_strip(strip, count, (edit body) => {
+    body.load(v(0), strip.of(values_at), strip.mask)
+    body.accumulate(:add, v(0), :strided(out_at, zero), strip.mask)
+    body.accumulate(:multiply, v(0), :strided(out_at, zero), strip.mask)
+  })
+
+  survey = Survey.run(job_of(code.finish(), [2, 3], [], [1]), [1, 2])
+  expect survey.verdict() == :length_dependent
+  expect report(survey).lines()[4..]
+    == ["  1 against 2 lanes: out[0] is 27 against 36 (1 cell differs)"]
+}
+
+// Adds 2.5 from one lane into `coarse` at an index. `next` is the array after it.
+fn adding_far_away(index: Int) -> Survey {
+  var code = Builder.new(), memory = Memory.new()
+  code.set(count, 1)
+  code.mask_first(m(0), count)
+  code.set_float(x(7), 2.5)
+  code.broadcast(v(0), x(7), m(0))
+  code.set(x(7), index)
+  code.broadcast(v(1), x(7), m(0))
+  code.accumulate(:add_float, v(0), :indexed(out_at, v(1)), m(0))
+
+  coarse = memory.add_floats("coarse", [0.0])
+  _ = memory.add_floats("next", [0.0])
+  Survey.run(Job { program: code.finish(), memory, arguments: [(out_at, coarse)] }, [1, 4])
+}
+
+test "an index of 2^40 reaches the next array" {
+  survey = adding_far_away(1 << 40)
+  expect survey.verdict() == :agrees
+  for run in survey.runs {
+    expect run.memory.floats("coarse") == [0.0] and run.memory.floats("next") == [2.5]
+  }
+}
+
+test "an index just under 2^40 traps" {
+  survey = adding_far_away((1 << 40) - 1)
+  expect survey.verdict() == :always_traps
+  expect report(survey).count("trapped at instruction 6: next[-1] is unmapped\n") == 2
+  for run in survey.runs {
+    expect run.memory.floats("coarse") == [0.0] and run.memory.floats("next") == [0.0]
+  }
+}
+
 // The work of `strip_loop`, with no vector instruction.
 fn scalar_loop(op: BinaryOp) -> Program {
   (element, value, address, cell) = (x(5), x(6), x(7), x(8))

@@ -1,5 +1,5 @@
 import anywidth {
-  Assessment, BadTolerance, Builder, Job, Lanes, Memory, Outcome, Survey, Tolerance,
+  Assessment, BadTolerance, Builder, Job, Lanes, Memory, Outcome, Survey, Tolerance, report,
   report_assessment, x,
 }
 import ./assessment {
@@ -189,4 +189,56 @@ test "an assessment trusts how a result is marked, even an integer that's marked
     reason: :limits_on_integers,
     ..,
   }
+}
+
+test "a survey at no lengths is inconclusive, and its job's floats can still have limits" {
+  var job = Job { program: Builder.new().finish(), memory: Memory.new() }
+  _ = job.memory.add_ints("grid", [1, 2, 3], :read_only)
+  _ = job.memory.add_floats("out", [0.5])
+  survey = Survey.run(job, [])
+  expect report(survey) == """
+    lanes  steps  lanes used  ending
+    INCONCLUSIVE: it takes two lengths or more, and every run has to finish.
+    """
+
+  assessment = Assessment.of(survey, [Tolerance.limit(:array("out"), absolute: 1.0)])
+  expect assessment.outcome == :inconclusive and assessment.findings == []
+  expect report_assessment(assessment) == report(survey)
+  expect assessment.table_of_runs == "lanes  steps  lanes used  ending\n"
+}
+
+test "an array's name can't add lines to the table of runs, in either report" {
+  var code = Builder.new(), memory = Memory.new()
+  code.load_scalar(x(1), x(0), 1)
+  rain = memory.add_ints("rain\nfall", [0])
+  survey = Survey.run(Job { program: code.finish(), memory, arguments: [(x(0), rain)] }, [1, 2])
+  rows = """
+    lanes  steps  lanes used  ending
+        1      0           -  trapped at instruction 0: rain\u{fffd}fall[1] is unmapped
+        2      0           -  trapped at instruction 0: rain\u{fffd}fall[1] is unmapped
+    """
+  expect report(survey) == "{rows}\nThe program TRAPS in the same way at each of these lengths."
+
+  assessment = Assessment.of(survey, [])
+  expect assessment.table_of_runs == "{rows}\n"
+  expect_report(assessment, :failed, [])
+}
+
+// README.md warns about this.
+test "by rounding, another length can turn a failure into a pass with a relative limit under 1" {
+  values: List<(Lanes, List<F64>)> = [
+    (1, [9.212405648949533]),
+    (2, [-37.83036462582294]),
+    (3, [-37.830364625822945]),
+  ]
+  job = scripted([Script { ..float_array("", values), subject: :scalar(x(2)) }])
+  tolerances = [Tolerance.limit(:scalar(x(2)), absolute: 12.995442111531826, relative: 0.9)]
+  highest = "9.212405648949533 at 1 lane"
+  expect_report(assess(job, [1, 2], tolerances), :failed, [
+    "OUTSIDE: x2 is -37.83036462582294 at 2 lanes and {highest}, 47.04277027477247 apart",
+  ])
+
+  expect_report(assess(job, [1, 2, 3], tolerances), :passed, [
+    "within: x2 is -37.830364625822945 at 3 lanes and {highest}, 47.04277027477248 apart",
+  ])
 }

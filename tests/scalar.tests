@@ -32,6 +32,18 @@ test "an empty program halts at once" {
   expect machine.run(0) == :halted
 }
 
+test "another Builder's label is taken for this one's with the same number" {
+  var first = Builder.new(), second = Builder.new()
+  (foreign, own) = (first.label(), second.label())
+  second.jump(foreign)
+  second.set(x(2), 7)
+  second.place(own)
+
+  var machine = Machine.new(Job { program: second.finish(), memory: Memory.new() }, 1)
+  expect machine.run() == :halted
+  expect machine.usage.steps == 1 and machine.scalar(x(2)) == 0
+}
+
 test "a trap names its instruction, and keeps the work that came before it" {
   var memory = Memory.new(), code = Builder.new()
   cells = memory.add_floats("cells", [0.0, 9.0])
