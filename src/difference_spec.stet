@@ -32,11 +32,6 @@ spec fn describes(place: Place, name: Str, cells: [Int], others: [Int]) -> Bool 
     and count == range_list(0, cells.size).count(at => cells[at] != others[at])
 }
 
-// True if two runs both have a value for a scalar, and its bits aren't the same.
-spec fn differ_in(a: Run, b: Run, register: Scalar) -> Bool {
-  a.scalars.get(register) is some(one) and b.scalars.get(register) is some(other) and one != other
-}
-
 // True if a list has each run that ended otherwise than the first that finished.
 spec fn Survey.has_every_ending(self, found: [Difference]) -> Bool {
   first = @runs.first_where(run => run.ending is not :out_of_steps) else return true

@@ -1,0 +1,44 @@
+// Proves that a survey flags a job only when real runs of it differ.
+
+part of survey
+
+// A job is flagged exactly when it differs at two of the lengths that were asked for, if each is
+// run by itself on a machine of that length.
+pub proof fn is_flagged_by_real_runs(job: Job, lengths: [Lanes], max_steps: Int) {
+  require max_steps >= 0
+
+  claim if Survey.run(job, lengths, max_steps) returns survey
+      and every lanes in lengths { run_alone(job, lanes, max_steps) returns _ } {
+    (survey.verdict() is :length_dependent) == any a in lengths {
+      any b in lengths {
+        a != b and really_differ(run_alone(job, a, max_steps), run_alone(job, b, max_steps))
+      }
+    }
+  }
+
+  if Survey.run(job, lengths, max_steps) returns survey
+      and every lanes in lengths { run_alone(job, lanes, max_steps) returns _ } {
+    prove every at, run in survey.runs { run == run_alone(job, lengths[at], max_steps) }
+    prove every at, run in survey.runs {
+      every register: Scalar {
+        run.scalars.get(register) == run_alone(job, lengths[at], max_steps).scalars.get(register)
+      }
+    }
+
+    prove every i, a in survey.runs {
+      every j, b in survey.runs {
+        really_differ(a, b) == really_differ(
+          run_alone(job, lengths[i], max_steps),
+          run_alone(job, lengths[j], max_steps),
+        )
+      }
+    }
+  }
+}
+
+// A lemma for `Survey.run`.
+proof fn have_same_formats(a: Memory, b: Memory) {
+  require a.has_layout_of(b)
+
+  claim every name: Text { a.named(name)?.format == b.named(name)?.format }
+}
