@@ -21,7 +21,7 @@ spec fn Memory.accumulate_fault(self, op: BinaryOp, address: Int, value: Int) ->
 }
 
 // True if this is `before` once the lanes that come before `end` have been accumulated.
-spec fn Memory.has_totals_from(
+spec fn Memory.has_accumulated(
   self,
   before: Memory,
   end: Int,

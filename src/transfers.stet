@@ -18,7 +18,7 @@ pub inline fn Addresses.at(self, lane: Size) -> Int {
 }
 
 // True if one array has `size` cells from an address on, so that they can be copied as a block.
-fn Memory.has_run(self, first: Int, size: Size) -> Bool {
+fn Memory.has_block(self, first: Int, size: Size) -> Bool {
   claim if result {
     every n in 0..size {
       array_index(first +% n) == array_index(first)
@@ -48,7 +48,7 @@ internal fn Memory.load_until_fault(
     if mask.is_active[lane] { @get(from.at(lane)) == out[lane] }
   }
 
-  if from is :strided(first, 1) and mask.is_dense() and @has_run(first, mask.end) {
+  if from is :strided(first, 1) and mask.is_dense() and @has_block(first, mask.end) {
     start = cell_index(first)
     out[..mask.end].copy_from(@arrays[array_index(first)].cells()[start..start + mask.end])
     return none
@@ -100,7 +100,7 @@ internal fn Memory.store_lanes(edit self, to: Addresses, mask: LaneSet, values: 
 
   if to is :strided(first, 1)
       and mask.is_dense()
-      and @has_run(first, mask.end)
+      and @has_block(first, mask.end)
       and edit @arrays[array_index(first)].storage is :writable(cells) {
     start = cell_index(first)
     cells[start..start + mask.end].copy_from(values[..mask.end])
@@ -154,7 +154,7 @@ internal fn Memory.accumulate_lanes(
   }
 
   // Each cell is reduced with just the active lanes that point to it.
-  claim if succeeds { @has_totals_from(before, values.size, op, to, mask, values) }
+  claim if succeeds { @has_accumulated(before, values.size, op, to, mask, values) }
 
   // No fault depends on what a cell holds, so they can all be found before anything is written.
   for lane in 0..mask.end {
@@ -164,7 +164,7 @@ internal fn Memory.accumulate_lanes(
   }
 
   for lane in 0..mask.end {
-    invariant @has_totals_from(before, lane, op, to, mask, values)
+    invariant @has_accumulated(before, lane, op, to, mask, values)
 
     if not mask.is_active[lane] { continue }
     cell = @get(to.at(lane)) else panic("every active lane's cell is mapped")
