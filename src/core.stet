@@ -1,6 +1,6 @@
 // The registers and memory of a running machine, and what each instruction does to them.
 
-part accumulate_proofs, lane_spec, never_reads, scalar_spec
+part accumulate_proofs, core_proofs, lane_spec, never_reads, scalar_spec
 
 import ./isa { Address, Instruction, LaneOp, Lanes, Mask, Scalar, Vector, register_count }
 import ./lane_set { LaneSet }
@@ -288,22 +288,6 @@ fn resolve(address: Address, scalars: [Int; register_count], vectors: [List<Int>
     :strided(base, stride) => :strided(scalars[base.number], scalars[stride.number])
     :indexed(base, indexes) => :indexed(scalars[base.number], vectors[indexes.number])
   }
-}
-
-// Proves that `execute` does to a vector instruction just what `execute_lanes` does, so that the
-// claims of the one hold of the other.
-pub fn executes_by_lanes(
-  take whole: Core,
-  operation: LaneOp,
-  mask: Mask,
-  edit tally: Tally,
-) -> ProofOnly<Bool> fails nothing {
-  claim result
-
-  var by_lanes = copy whole, lanes_fault: Fault? = none
-  by_lanes.execute_lanes(operation, mask) catch fault { lanes_fault = fault }
-  whole_fault = whole.fault_from(:masked(operation, mask), edit tally)
-  proof_only(whole_fault == lanes_fault and whole.looks_like(by_lanes))
 }
 
 // True if a program couldn't tell the two apart.

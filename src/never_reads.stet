@@ -33,11 +33,6 @@ pub fn never_reads_masked_off_lanes(
   )
 }
 
-fn Core.fault_from(edit self, instruction: Instruction, edit tally: Tally) -> Fault? {
-  _ = @execute(instruction, edit tally) catch fault { return fault }
-  none
-}
-
 // True if two cores have the same scalars and mask, and agree in each lane that's active in `start`
 // and in the cell that it points to there.
 spec fn agree_where_active(
