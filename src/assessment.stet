@@ -11,7 +11,7 @@ import ./isa { Scalar }
 import ./report
 import ./survey { Run, Subject, Survey }
 import ./tolerance {
-  Allowance, BadTolerance, Tolerance, allowance_in, allowances, first_fault, is_first_refusal,
+  Allowance, BadTolerance, Tolerance, allowance_in, allowances, reason_to_refuse, is_first_refusal,
 }
 
 // Whatever the outcome, there's a finding for each result with a differing cell: arrays in memory's
@@ -31,7 +31,8 @@ pub type Outcome =
 
 // Compares all the runs that halted. A result with no tolerance has to match bit for bit.
 pub fn Assessment.of(survey: Survey, tolerances: [Tolerance]) -> Assessment fails BadTolerance {
-  claim fails == any at in 0..tolerances.size { first_fault(survey, tolerances, at) is not none }
+  claim fails
+    == any at in 0..tolerances.size { reason_to_refuse(survey, tolerances, at) is not none }
   claim if fails bad { is_first_refusal(bad, survey, tolerances) }
 
   // Nobody is told to trust a routine that trapped or didn't finish, or whose runs are too far

@@ -44,7 +44,8 @@ table describe(reason: Refusal) -> Str {
 // Checks a list against a survey's job, and returns what it allows each result that it names.
 internal fn allowances(survey: Survey, tolerances: [Tolerance]) -> Map<Subject, Allowance>
     fails BadTolerance {
-  claim fails == any at in 0..tolerances.size { first_fault(survey, tolerances, at) is not none }
+  claim fails
+    == any at in 0..tolerances.size { reason_to_refuse(survey, tolerances, at) is not none }
   claim if fails bad { is_first_refusal(bad, survey, tolerances) }
   claim if succeeds {
     every named: Subject {
@@ -78,13 +79,13 @@ internal spec fn allowance_in(tolerances: [Tolerance], subject: Subject) -> Allo
 internal spec fn is_first_refusal(bad: BadTolerance, survey: Survey, list: [Tolerance]) -> Bool {
   bad.at < list.size
     and identical(bad.tolerance, list[bad.at])
-    and first_fault(survey, list, bad.at) == bad.reason
-    and every at in 0..bad.at { first_fault(survey, list, at) is none }
+    and reason_to_refuse(survey, list, bad.at) == bad.reason
+    and every at in 0..bad.at { reason_to_refuse(survey, list, at) is none }
 }
 
 // The first thing that's wrong with one of a list's tolerances. This checks `refusal`, so keep the
 // two apart.
-internal spec fn first_fault(survey: Survey, tolerances: [Tolerance], at: Int) -> Refusal? {
+internal spec fn reason_to_refuse(survey: Survey, tolerances: [Tolerance], at: Int) -> Refusal? {
   Tolerance { subject, allowance } = tolerances[at]
   format = survey.format_of(subject) else return :no_such_result
   if any earlier in 0..at { tolerances[earlier].subject == subject } { return :named_again }
