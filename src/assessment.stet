@@ -8,7 +8,7 @@ import ./assessment_spec {
 }
 import ./finding { Finding, Sample, cell_at }
 import ./isa { Scalar }
-import ./report
+import ./run_table { table_of_runs }
 import ./survey { Run, Subject, Survey }
 import ./tolerance {
   Allowance, BadTolerance, Tolerance, allowance_in, allowances, reason_to_refuse, is_first_refusal,
@@ -90,7 +90,7 @@ pub fn Assessment.of(survey: Survey, tolerances: [Tolerance]) -> Assessment fail
   proof agrees_if_uniform(survey)
   prove every finding in findings { not is_uniform(survey, finding.subject) }
   outcome = outcome_of(survey.runs, findings)
-  Assessment { outcome, findings, table_of_runs: report.table_of_runs(survey) }
+  Assessment { outcome, findings, table_of_runs: table_of_runs(survey) }
 }
 
 // True if two runs that halted have a finding's two values, and its standing follows from those.

@@ -1,26 +1,16 @@
 // Writes a survey or an assessment out for a person to read.
 
 import printf
-import unicode
 import ./assessment { Assessment, Outcome }
 import ./cell_range { Reading }
 import ./finding { Finding, Standing }
 import ./isa { Lanes, Scalar }
-import ./memory { Format, Memory }
+import ./memory { Format }
+import ./run_table { table_of_runs }
 import ./survey { Difference, Run, Survey, Verdict }
-import ./word { Fault }
+import ./word
 
 const inconclusive = "INCONCLUSIVE: it takes two lengths or more, and every run has to finish."
-
-internal fn table_of_runs(survey: Survey) -> Text {
-  var rows: List<List<Text>> = [["lanes", "steps", "lanes used", "ending"]]
-  for run in survey.runs {
-    used = run.usage.share_used().map(share => "{(share * 100.0).to_fixed(1)}%") else "-"
-    rows.push(["{run.lanes}", run.usage.steps.with_commas(), used, describe_ending(run)])
-  }
-
-  unicode.format_table(rows, [:right, :right, :right, :left])
-}
 
 pub fn text(survey: Survey) -> Text {
   var out = table_of_runs(survey)
@@ -41,23 +31,6 @@ table describe_verdict(verdict: Verdict) -> Str {
   :length_dependent => "The results DEPEND ON THE LENGTH."
   :always_traps     => "The program TRAPS in the same way at each of these lengths."
   :inconclusive     => inconclusive
-}
-
-fn describe_ending(run: Run) -> Text {
-  match run.ending {
-    :halted => "halted"
-    :out_of_steps => "stopped at max_steps"
-    :trapped(trap) => "trapped at instruction {trap.at}: {describe_fault(run.memory, trap.fault)}"
-  }
-}
-
-fn describe_fault(memory: Memory, fault: Fault) -> Text {
-  match fault {
-    :unmapped(address) => "{memory.describe(address)} is unmapped"
-    :read_only(address) => "{memory.describe(address)} is read-only"
-    :division_by_zero => "division by zero"
-    :float_out_of_range => "a float doesn't fit in an integer"
-  }
 }
 
 fn describe(survey: Survey, positions: Map<Lanes, Size>, difference: Difference) -> Text {
