@@ -5,6 +5,7 @@
 
 part memory_spec, transfers, transfer_spec
 
+import fnv
 import ./word { Fault }
 
 const cell_bits = 40
@@ -44,11 +45,18 @@ pub inline fn Array.cells(self) -> [Int] {
   }
 }
 
-pub type Memory { pub readonly arrays: List<Array>, positions: Map<Text, Size> = Map() }
+// `positions` has the first array whose name has each hash. It's by hash so that a memory, which
+// every run copies, holds each name only once.
+pub type Memory { pub readonly arrays: List<Array>, positions: Map<u64, Size> = Map() }
   claim every array in @arrays { array.cells().size < array_spacing }
   claim @arrays.size * array_spacing <= Int.max_value()
-  claim every at, array in @arrays { @positions.get(array.name) == at }
-  claim every name, at in @positions { at < @arrays.size and @arrays[at].name == name }
+  claim every at, array in @arrays {
+    every earlier in 0..at { @arrays[earlier].name != array.name }
+  }
+  claim every at, array in @arrays {
+    @positions.get(hash(array.name)) is some(first) and first <= at
+  }
+  claim every key, at in @positions { at < @arrays.size and hash(@arrays[at].name) == key }
 
 pub Memory is Equal
 
@@ -101,8 +109,8 @@ fn Memory.add(edit self, take array: Array) -> Int {
     self == old self
   }
 
-  if @named(array.name) is not none { fail NameTaken { name: array.name } }
-  @positions[array.name] = @arrays.size
+  first = @positions.get_or_insert(hash(array.name), @arrays.size)
+  if @arrays[first..].any(other => other.name == array.name) { fail NameTaken { name: array.name } }
   @arrays.push(array)
   @arrays.size * array_spacing
 }
@@ -110,8 +118,11 @@ fn Memory.add(edit self, take array: Array) -> Int {
 pub fn Memory.named(self, name: Str) -> read Array? {
   claim result == @arrays.first_where(array => array.name == name)
 
-  @arrays[try @positions.get(name)]
+  first = try @positions.get(hash(name))
+  @arrays[first..].first_where(array => array.name == name)
 }
+
+fn hash(name: Str) -> u64 { fnv.hash_64(name) }
 
 // These two return an array's cells, or none if no array has the name.
 pub fn Memory.ints(self, name: Str) -> List<Int>? {

@@ -31,6 +31,20 @@ test "a name belongs to one array" {
   expect memory.ints("rain") == [1] and memory.ints("snow") is none
 }
 
+test "two names with the same hash are different arrays" {
+  (one, other) = ("8yn0iYCKYHlIj4-BwPqk", "GReLUrM4wMqfg9yzV3KQ")
+  expect hash(one) == hash(other)
+
+  var memory = Memory.new()
+  _ = memory.add_ints(one, [1])
+  _ = memory.add_ints("between", [2])
+  expect memory.ints(other) is none
+
+  _ = memory.add_ints(other, [3])
+  expect memory.add_ints(each(one, other), [4]) fails NameTaken { .. }
+  expect memory.ints(one) == [1] and memory.ints(other) == [3]
+}
+
 test "an address is named by the nearest array" {
   var memory = Memory.new()
   (rain, snow) = (memory.add_ints("rain", [1]), memory.add_ints("snow", [2]))

@@ -25,7 +25,7 @@ spec fn Memory.has_name(self, name: Str) -> Bool {
 }
 
 spec fn Memory.address_of(self, name: Str) -> Int? {
-  at = try @positions.get(name)
+  at = try @arrays.find_where(array => array.name == name)
   (at + 1) * array_spacing
 }
 

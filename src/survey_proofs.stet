@@ -32,7 +32,26 @@ pub proof fn is_flagged_by_real_runs(job: Job, lengths: [Lanes], max_steps: Int)
           run_alone(job, lengths[j], max_steps),
         )
       }
+    } by {
+      equal_runs_differ_alike(
+        a,
+        b,
+        run_alone(job, lengths[i], max_steps),
+        run_alone(job, lengths[j], max_steps),
+      )
     }
+  }
+}
+
+proof fn equal_runs_differ_alike(a: Run, b: Run, like_a: Run, like_b: Run) {
+  require a == like_a, b == like_b
+
+  claim really_differ(a, b) == really_differ(like_a, like_b)
+
+  // These two make the proof quick.
+  prove (a.memory == b.memory) == (like_a.memory == like_b.memory)
+  prove every register: Scalar {
+    differ_in(a, b, register) == differ_in(like_a, like_b, register)
   }
 }
 
