@@ -8,10 +8,11 @@ import ./assessment_spec {
 }
 import ./finding { Finding, Sample, cell_at }
 import ./isa { Scalar }
+import ./memory { Format }
 import ./run_table { table_of_runs }
 import ./survey { Run, Subject, Survey }
 import ./tolerance {
-  Allowance, BadTolerance, Tolerance, allowance_in, allowances, reason_to_refuse, is_first_refusal,
+  Allowance, BadTolerance, Tolerance, allowance_in, allowances, is_first_refusal, reason_to_refuse,
 }
 
 // Whatever the outcome, there's a finding for each result with a differing cell: arrays in memory's
@@ -72,19 +73,21 @@ pub fn Assessment.of(survey: Survey, tolerances: [Tolerance]) -> Assessment fail
   }
 
   allowed = allowances(survey, tolerances)
-  results = subjects(survey)
+  results = results_of(survey)
   var findings = List<Finding>()
-  for at, subject in results {
+  for at, (subject, format) in results {
     invariant (any finding in findings { finding.standing is :outside })
       or every done in results[..at] {
-        is_close_enough(survey, done, allowance_in(tolerances, done))
+        is_close_enough(survey, done.0, allowance_in(tolerances, done.0))
       }
 
     invariant every done in results[..at] {
-      is_uniform(survey, done) or any finding in findings { finding.subject == done }
+      is_uniform(survey, done.0) or any finding in findings { finding.subject == done.0 }
     }
 
-    if examine(survey, subject, allowed.get(subject)) is some(finding) { findings.push(finding) }
+    if examine(survey, subject, format, allowed.get(subject)) is some(finding) {
+      findings.push(finding)
+    }
   }
 
   proof agrees_if_uniform(survey)
@@ -104,8 +107,8 @@ spec fn is_borne_out(finding: Finding, survey: Survey, allowance: Allowance?) ->
 }
 
 // Returns none if no cell of the result differs.
-fn examine(survey: Survey, subject: Subject, allowance: Allowance?) -> Finding? {
-  proved require survey.format_of(subject) == :floats or allowance is not some(:limits(_, _))
+fn examine(survey: Survey, subject: Subject, format: Format, allowance: Allowance?) -> Finding? {
+  proved require format is :floats or allowance is not some(:limits(_, _))
 
   claim if result?.standing != :outside { is_close_enough(survey, subject, allowance) }
 
@@ -115,13 +118,15 @@ fn examine(survey: Survey, subject: Subject, allowance: Allowance?) -> Finding? 
     is_uniform(survey, subject)
   }
 
-  format = survey.format_of(subject) else panic("each of a job's results has a format")
   Finding.of(subject, format, allowance, samples_of(survey, subject))
 }
 
 // The results that there are to compare, in the order of their findings.
-fn subjects(survey: Survey) -> List<Subject> {
-  claim every subject: Subject { result.has(subject) or is_uniform(survey, subject) }
+fn results_of(survey: Survey) -> List<(Subject, Format)> {
+  claim every each in result { survey.format_of(each.0) == each.1 }
+  claim every subject: Subject {
+    (any each in result { each.0 == subject }) or is_uniform(survey, subject)
+  }
 
   prove every subject: Subject {
     survey.format_of(subject) is not none or is_uniform(survey, subject)
@@ -129,9 +134,9 @@ fn subjects(survey: Survey) -> List<Subject> {
     absent_is_uniform(survey, subject)
   }
 
-  first = survey.runs.first() else return []
-  first.memory.arrays.map(array => Subject.array(array.name))
-    + survey.formats.keys().map(register => Subject.scalar(register))
+  if survey.runs.size < 2 { return [] }
+  survey.array_formats.map((name, format) => (Subject.array(name), format))
+    + survey.formats.map((register, format) => (Subject.scalar(register), format))
 }
 
 fn samples_of(survey: Survey, subject: Subject) -> List<Sample> {

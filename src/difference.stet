@@ -15,7 +15,9 @@ pub fn Survey.differences(self) -> List<Difference> {
   claim @has_every_ending(result) and @has_every_array(result) and @has_every_scalar(result)
   claim result.is_empty() == (@verdict() is not :length_dependent)
 
-  @ending_differences() + @cell_differences() + @scalar_differences()
+  found = @ending_differences() + @cell_differences() + @scalar_differences()
+  proof if found.is_empty() { none_differ(self, found) }
+  found
 }
 
 fn Survey.ending_differences(self) -> List<Difference> {

@@ -22,14 +22,16 @@ pub data Run {
   scalars: Map<Scalar, Int> = Map(),
 }
 
-// `formats` says whether each scalar that the job lists is an integer or a float.
+// `formats` and `array_formats` say whether each of the job's listed scalars and arrays holds
+// integers or floats. They're in the job's order, and are filled in even if there are no runs.
 pub type Survey {
   pub readonly runs: List<Run>,
   pub readonly formats: Map<Scalar, Format>,
-
-  // The format of each of the job's arrays. It's only filled in if there's no run's memory to ask.
-  arrays_if_no_runs: Map<Text, Format>,
+  internal readonly array_formats: Map<Text, Format>,
 }
+  claim every run in @runs {
+    every name: Text { run.memory.named(name)?.format == @array_formats.get(name) }
+  }
   claim every a in @runs {
     every b in @runs { a.memory.has_layout_of(b.memory) }
   }
@@ -89,22 +91,23 @@ pub fn Survey.run(job: Job, lengths: [Lanes], max_steps: Int = no_step_limit) ->
     have_same_formats(run.memory, job.memory)
   }
 
-  arrays_if_no_runs = if runs.is_empty() { array_formats(job.memory) } else { Map() }
-  Survey { runs, formats, arrays_if_no_runs }
+  Survey { runs, formats, array_formats: formats_in(job.memory) }
 }
 
-fn array_formats(memory: Memory) -> Map<Text, Format> {
+fn formats_in(memory: Memory) -> Map<Text, Format> {
   claim every name: Text { result.get(name) == memory.named(name)?.format }
 
-  Map.of(memory.arrays, array => (array.name, array.format))
+  var formats = Map<Text, Format>()
+  formats.reserve(memory.arrays.size)
+  for array in memory.arrays { formats[array.name] = array.format }
+  formats
 }
 
 // Says whether a result holds integers or floats, or returns none if the job has no such result.
 internal fn Survey.format_of(self, subject: Subject) -> Format? {
   match subject {
     :scalar(register) => @formats.get(register)
-    :array(name) if @runs.is_empty() => @arrays_if_no_runs.get(name)
-    :array(name) => @runs[0].memory.named(name)?.format
+    :array(name) => @array_formats.get(name)
   }
 }
 

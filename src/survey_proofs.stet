@@ -61,3 +61,32 @@ proof fn have_same_formats(a: Memory, b: Memory) {
 
   claim every name: Text { a.named(name)?.format == b.named(name)?.format }
 }
+
+// A lemma for `Survey.differences`. Without it that proof only just passes, and each caller has to
+// find it too.
+proof fn none_differ(survey: Survey, found: [Difference]) {
+  require found.is_empty(), survey.has_every_ending(found)
+  require survey.has_every_array(found), survey.has_every_scalar(found)
+
+  claim every a in survey.runs {
+    every b in survey.runs { not really_differ(a, b) }
+  }
+
+  if survey.runs.first_where(run => run.ending is :halted) is some(first) {
+    prove every run in survey.runs {
+      if run.ending is :halted {
+        every at, array in first.memory.arrays { array.cells() == run.memory.arrays[at].cells() }
+      }
+    }
+
+    prove every run in survey.runs {
+      if run.ending is :halted { run.memory == first.memory }
+    }
+
+    prove every run in survey.runs {
+      if run.ending is :halted {
+        every register: Scalar { run.scalars.get(register) == first.scalars.get(register) }
+      }
+    }
+  }
+}
