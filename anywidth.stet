@@ -13,6 +13,7 @@ import ./src/lane_set
 import ./src/machine
 import ./src/memory
 import ./src/report as reporting
+import ./src/subject
 import ./src/survey
 import ./src/tolerance
 import ./src/usage
@@ -58,8 +59,8 @@ pub type Run = survey.Run
 pub type Verdict = survey.Verdict
 pub type Difference = survey.Difference
 pub type Place = survey.Place
-pub type Subject = survey.Subject
 
+pub type Subject = subject.Subject
 pub type Tolerance = tolerance.Tolerance
 pub type Allowance = tolerance.Allowance
 pub type BadTolerance = tolerance.BadTolerance

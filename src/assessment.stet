@@ -10,7 +10,8 @@ import ./finding { Finding, Sample, cell_at }
 import ./isa { Scalar }
 import ./memory { Format }
 import ./run_table { table_of_runs }
-import ./survey { Run, Subject, Survey }
+import ./subject { Subject }
+import ./survey { Run, Survey }
 import ./tolerance {
   Allowance, BadTolerance, Tolerance, allowance_in, allowances, is_first_refusal, reason_to_refuse,
 }
@@ -123,13 +124,13 @@ fn examine(survey: Survey, subject: Subject, format: Format, allowance: Allowanc
 
 // The results that there are to compare, in the order of their findings.
 fn results_of(survey: Survey) -> List<(Subject, Format)> {
-  claim every each in result { survey.format_of(each.0) == each.1 }
+  claim every each in result { each.0.format_in(survey) == each.1 }
   claim every subject: Subject {
     (any each in result { each.0 == subject }) or is_uniform(survey, subject)
   }
 
   prove every subject: Subject {
-    survey.format_of(subject) is not none or is_uniform(survey, subject)
+    subject.format_in(survey) is not none or is_uniform(survey, subject)
   } by {
     absent_is_uniform(survey, subject)
   }

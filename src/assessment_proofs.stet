@@ -27,7 +27,7 @@ proof fn uniform_by_pairs(survey: Survey, subject: Subject) {
 }
 
 proof fn absent_is_uniform(survey: Survey, subject: Subject) {
-  claim if survey.format_of(subject) is none { is_uniform(survey, subject) }
+  claim if subject.format_in(survey) is none { is_uniform(survey, subject) }
 
   uniform_by_pairs(survey, subject)
   prove every run in survey.runs { size_in(run, subject) == size_in(survey.runs[0], subject) }

@@ -2,7 +2,8 @@
 // comparisons, to check those in cell_range.stet and finding.stet, so keep them apart.
 
 import ./cell_range { Reading }
-import ./survey { Run, Subject, Survey }
+import ./subject { Subject }
+import ./survey { Run, Survey }
 import ./tolerance { Allowance }
 import ./word { to_float }
 

@@ -4,7 +4,7 @@ import ./assessment_spec { all_match, are_too_far_apart, tolerates }
 import ./cell_range { CellRange, Reading }
 import ./isa { Lanes }
 import ./memory { Format }
-import ./survey { Subject }
+import ./subject { Subject }
 import ./tolerance { Allowance }
 
 // What's found of a result that has a differing cell. `worst` is the cell with the largest spread

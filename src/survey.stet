@@ -3,7 +3,6 @@
 
 part verdict, difference, survey_spec, difference_spec, survey_proofs
 
-import printf
 import ./isa { Lanes, Scalar, Vector, register_count }
 import ./machine { Ending, Job, Machine, no_step_limit }
 import ./memory { Format, Memory }
@@ -43,18 +42,6 @@ pub type Survey {
 
 pub Survey is Equal
 
-// Names one of a job's results: an array, or a scalar that it lists.
-pub type Subject = array(Text) | scalar(Scalar)
-
-pub Subject is Shown {
-  fn text(self) -> Text {
-    match self {
-      :array(name) => printf.replace_control_chars(name)
-      :scalar(register) => "x{register.number}"
-    }
-  }
-}
-
 // Runs a job once at each length, each time from the same start and with `max_steps` to spend.
 pub fn Survey.run(job: Job, lengths: [Lanes], max_steps: Int = no_step_limit) -> Survey {
   require max_steps >= 0
@@ -70,7 +57,7 @@ pub fn Survey.run(job: Job, lengths: [Lanes], max_steps: Int = no_step_limit) ->
   }
 
   claim every name: Text {
-    result.format_of(:array(name)) == job.memory.named(name)?.format
+    result.array_formats.get(name) == job.memory.named(name)?.format
   }
 
   var formats = Map<Scalar, Format>()
@@ -101,14 +88,6 @@ fn formats_in(memory: Memory) -> Map<Text, Format> {
   formats.reserve(memory.arrays.size)
   for array in memory.arrays { formats[array.name] = array.format }
   formats
-}
-
-// Says whether a result holds integers or floats, or returns none if the job has no such result.
-internal fn Survey.format_of(self, subject: Subject) -> Format? {
-  match subject {
-    :scalar(register) => @formats.get(register)
-    :array(name) => @array_formats.get(name)
-  }
 }
 
 fn run_once(job: Job, lanes: Lanes, max_steps: Int) -> Run {

@@ -1,7 +1,8 @@
 // How far a caller lets each of a job's results differ from one length to another.
 
 import ./memory { Format }
-import ./survey { Subject, Survey }
+import ./subject { Subject }
+import ./survey { Survey }
 
 pub data Tolerance { subject: Subject, allowance: Allowance }
 
@@ -55,14 +56,14 @@ internal fn allowances(survey: Survey, tolerances: [Tolerance]) -> Map<Subject, 
 
   claim if succeeds {
     every named: Subject {
-      if result.get(named) is some(:limits(_, _)) { survey.format_of(named) == :floats }
+      if result.get(named) is some(:limits(_, _)) { named.format_in(survey) == :floats }
     }
   }
 
   var allowed = Map<Subject, Allowance>()
   for at, tolerance in tolerances {
     Tolerance { subject, allowance } = tolerance
-    if refusal(allowance, survey.format_of(subject), allowed.has(subject)) is some(reason) {
+    if refusal(allowance, subject.format_in(survey), allowed.has(subject)) is some(reason) {
       fail BadTolerance { at, tolerance, reason }
     }
 
@@ -87,7 +88,7 @@ internal spec fn is_first_refusal(bad: BadTolerance, survey: Survey, list: [Tole
 // two apart.
 internal spec fn reason_to_refuse(survey: Survey, tolerances: [Tolerance], at: Int) -> Refusal? {
   Tolerance { subject, allowance } = tolerances[at]
-  format = survey.format_of(subject) else return :no_such_result
+  format = subject.format_in(survey) else return :no_such_result
   if any earlier in 0..at { tolerances[earlier].subject == subject } { return :named_again }
   match allowance {
     :ignored => none
