@@ -88,7 +88,7 @@ pub fn encode(program: Program) -> List<u8> { binary.encode(program) }
 pub fn decode(bytes: [u8]) -> Program fails BadBinary { binary.decode(bytes) }
 
 // A table of a survey's runs, with their lane usage, and then its verdict and differences.
-pub fn report(results: Survey) -> Text { reporting.text(results) }
+pub fn report(results: Survey) -> Text { reporting.survey_text(results) }
 
 // The same table for the survey that was assessed, and then the outcome and the findings.
 pub fn report_assessment(results: Assessment) -> Text { reporting.assessment_text(results) }

@@ -1,18 +1,18 @@
 // Writes a survey or an assessment out for a person to read.
 
-import printf
 import ./assessment { Assessment, Outcome }
 import ./cell_range { Reading }
 import ./finding { Finding, Standing }
 import ./isa { Lanes, Scalar }
 import ./memory { Format }
 import ./run_table { table_of_runs }
+import ./subject { Subject }
 import ./survey { Difference, Run, Survey, Verdict }
 import ./word
 
 const inconclusive = "INCONCLUSIVE: it takes two lengths or more, and every run has to finish."
 
-pub fn text(survey: Survey) -> Text {
+pub fn survey_text(survey: Survey) -> Text {
   var out = table_of_runs(survey)
   out.add(describe_verdict(survey.verdict()))
 
@@ -20,7 +20,7 @@ pub fn text(survey: Survey) -> Text {
   var positions = Map<Lanes, Size>()
   for at, run in survey.runs { positions[run.lanes] = at }
   for difference in survey.differences() {
-    out.add("\n  {describe(survey, positions, difference)}")
+    out.add("\n  {describe_difference(survey, positions, difference)}")
   }
 
   out
@@ -33,7 +33,11 @@ table describe_verdict(verdict: Verdict) -> Str {
   :inconclusive     => inconclusive
 }
 
-fn describe(survey: Survey, positions: Map<Lanes, Size>, difference: Difference) -> Text {
+fn describe_difference(
+  survey: Survey,
+  positions: Map<Lanes, Size>,
+  difference: Difference,
+) -> Text {
   other_length = difference.other_lanes.with_noun("lane", "lanes")
   heading = "{difference.lanes.with_commas()} against {other_length}"
   run = run_at(survey, positions, difference.lanes)
@@ -41,15 +45,14 @@ fn describe(survey: Survey, positions: Map<Lanes, Size>, difference: Difference)
   match difference.place {
     :ending => "{heading}: the runs end differently"
     :cells(name, first, count) => {
-      cell = "{printf.replace_control_chars(name)}[{first}]"
       (value, other) = (describe_cell(run, name, first), describe_cell(other_run, name, first))
       extent = count.with_noun("cell differs", "cells differ")
-      "{heading}: {cell} is {value} against {other} ({extent})"
+      "{heading}: {Subject.array(name)}[{first}] is {value} against {other} ({extent})"
     }
     :scalar(register) => {
       value = describe_scalar(survey, run, register)
       other = describe_scalar(survey, other_run, register)
-      "{heading}: x{register.number} is {value} against {other}"
+      "{heading}: {Subject.scalar(register)} is {value} against {other}"
     }
   }
 }
