@@ -1,5 +1,5 @@
 import random
-import /tests/generator
+import /tests/helpers/generator
 
 // If any instruction or fault took time for the idle lanes, this would run past a test's limit.
 test "no instruction takes time for the lanes beyond the last active one" {

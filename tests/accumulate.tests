@@ -5,7 +5,7 @@ import anywidth {
   m, report, v, x, word_from_float,
 }
 import random
-import ./generator
+import ./helpers/generator
 
 const values_at = x(0)
 const to_at = x(1)

@@ -3,8 +3,8 @@ import anywidth {
   Usage, m, v, x,
 }
 import random { Rng }
-import ./generator { registers_used }
-import ./model { Cell, Model }
+import ./helpers/generator { registers_used }
+import ./helpers/model { Cell, Model }
 
 // Returns a random job, and a model in the state that the job starts in.
 fn any_start(edit rng: Rng, lanes: Int) -> (Job, Model) {

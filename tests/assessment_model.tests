@@ -6,8 +6,8 @@ import anywidth {
   Tolerance, float_from_word, word_from_float, x,
 }
 import random { Rng }
-import ./assessment { Script, float_array, scripted_then }
-import ./generator { pick }
+import ./helpers/generator { pick }
+import ./helpers/scripted_jobs { Script, float_array, scripted_then }
 
 // A random job halts at 1 to 4 lanes. At these two lengths it stores its results, and doesn't halt.
 const traps_at = 5

@@ -2,11 +2,11 @@ import anywidth {
   Assessment, BadTolerance, Builder, Job, Lanes, Memory, Outcome, Survey, Tolerance, report,
   report_assessment, x,
 }
-import ./assessment {
-  Script, assess, fitting_then_dividing, float_array, scripted, statistics, with_work_array,
+import ./helpers/array_jobs { marking }
+import ./helpers/scalar_jobs { fitting_then_dividing, fitting_then_looping, summing }
+import ./helpers/scripted_jobs {
+  Script, assess, float_array, scripted, statistics, with_work_array,
 }
-import ./result_scalars { fitting_then_looping, summing }
-import ./survey { marking }
 
 // Checks the outcome, and all of the report that follows its table.
 fn expect_report(assessment: Assessment, outcome: Outcome, findings: [Str]) {

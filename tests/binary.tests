@@ -1,7 +1,7 @@
 import anywidth { BadBinary, Builder, Instruction, Program, decode, encode, m, v, x }
 import codec
 import random
-import ./generator
+import ./helpers/generator
 
 fn sample() -> Program {
   var code = Builder.new()

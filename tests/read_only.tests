@@ -3,7 +3,7 @@ import anywidth {
 }
 import random
 import tasks
-import ./generator
+import ./helpers/generator
 
 // Stores the machine's length, up to 8, in `grid` or in `out`.
 fn storing_length(is_into_grid: Bool) -> Job {

@@ -1,5 +1,5 @@
 import anywidth { Survey, m, report, v, x }
-import ./survey { job_of, marking, numbering, unmasked_fill }
+import ./helpers/array_jobs { job_of, marking, numbering, unmasked_fill }
 
 test "a report shows each run's usage and ending, and then what differs" {
   expect report(Survey.run(unmasked_fill(1.5), [2, 4, 16])) == """

@@ -1,48 +1,5 @@
-import anywidth {
-  Builder, Difference, Job, Memory, Scalar, Strip, Survey, float_from_word, m, report, v, x,
-}
-import ./survey { job_of }
-
-const strip = Strip { index: x(3), size: x(4), mask: m(0) }
-
-// Adds up four floats into x2, with a partial sum in each lane or else in order. It lists nothing.
-pub fn summing(by_lanes: Bool) -> Job {
-  var code = Builder.new(), memory = Memory.new()
-  code.for_each_strip(strip, x(1), (edit body) => {
-    body.load(v(0), strip.of(x(0)), strip.mask)
-    if by_lanes {
-      body.vector(:add_float, v(1), v(1), v(0), strip.mask)
-    } else {
-      body.reduce(:add_float, x(2), v(0), strip.mask)
-    }
-  })
-
-  if by_lanes {
-    code.mask_all(m(1))
-    code.reduce(:add_float, x(2), v(1), m(1))
-  }
-
-  flux = memory.add_floats("flux", [1e16, 0.5, -1e16, 0.25])
-  Job { program: code.finish(), memory, arguments: [(x(0), flux), (x(1), 4)] }
-}
-
-// Puts `fit` of x0 in x1, which it lists, and goes on with `add_code`.
-pub fn fitting(wanted: Int, add_code: fn(edit Builder)) -> Job {
-  job = job_of(0, (edit code) => {
-    code.fit(x(1), x(0))
-    add_code(edit code)
-  })
-
-  Job { ..job, arguments: [(x(0), wanted)], result_scalars: [(x(1), :ints)] }
-}
-
-// At one lane, this takes more than 200 steps.
-pub fn fitting_then_looping(wanted: Int) -> Job {
-  fitting(wanted, (edit code) => {
-    code.set(x(2), 100)
-    code.for_each_strip(strip, x(2), (edit _body) => {})
-  })
-}
+import anywidth { Builder, Difference, Job, Memory, Scalar, Survey, float_from_word, report, x }
+import ./helpers/scalar_jobs { fitting, fitting_then_looping, summing }
 
 fn ints_in(survey: Survey, register: Scalar) -> List<Int?> {
   survey.runs.map(run => run.scalars.get(register))

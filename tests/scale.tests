@@ -4,7 +4,7 @@ import anywidth {
   Address, Assessment, Builder, Format, Job, Lanes, Machine, Memory, Scalar, Strip, Survey,
   Tolerance, decode, encode, m, report, report_assessment, v, x,
 }
-import ./survey { marking }
+import ./helpers/array_jobs { marking }
 
 const many = 100_000
 
