@@ -25,7 +25,7 @@ fn strip_loop(op: BinaryOp, cells: Address = :indexed(out_at, v(1))) -> Program 
   code.finish()
 }
 
-fn job_of(
+fn accumulating(
   program: Program,
   values: [Int],
   to: [Int],
@@ -47,7 +47,7 @@ fn survey_of(job: Job) -> Survey { Survey.run(job, [1, 2, 4, 8], max_steps: 100_
 
 // Expects a survey to agree, and returns what it left in `out`.
 fn agreed(program: Program, values: [Int], to: [Int], out: [Int]) -> List<Int>? {
-  survey = survey_of(job_of(program, values, to, out))
+  survey = survey_of(accumulating(program, values, to, out))
   expect survey.verdict() == :agrees
   survey.runs[0].memory.ints("out")
 }
@@ -55,9 +55,12 @@ fn agreed(program: Program, values: [Int], to: [Int], out: [Int]) -> List<Int>? 
 fn bits(numbers: [F64]) -> List<Int> { numbers.map(word_from_float) }
 
 test "lanes that share a cell all count, and are tallied as a store's are" {
-  job = job_of(strip_loop(:add_float), bits([1.5, 2.0, 4.0, 8.0, 16.0]), [0, 0, 2, 0, 2], bits([
-    100.0, 7.0, 0.0,
-  ]))
+  job = accumulating(
+    strip_loop(:add_float),
+    bits([1.5, 2.0, 4.0, 8.0, 16.0]),
+    [0, 0, 2, 0, 2],
+    bits([100.0, 7.0, 0.0]),
+  )
   survey = survey_of(job)
   expect survey.runs[0].memory.floats("out") == [111.5, 7.0, 20.0]
   expect report(survey) == """
@@ -96,7 +99,7 @@ test "the cells can be consecutive or strided" {
 
 // Expects one element to trap in the same way at every length, and returns the report's words.
 fn trap_of(op: BinaryOp, value: Int, to: Int, access: Access) -> Text? {
-  job = job_of(strip_loop(op), [value], [to], [10, 20, 30], access)
+  job = accumulating(strip_loop(op), [value], [to], [10, 20, 30], access)
   survey = survey_of(job)
   expect survey.verdict() == :always_traps and survey.runs.all(run => run.memory == job.memory)
   report(survey).lines()[1].cut_text("trapped at ").1
@@ -124,7 +127,7 @@ test "two accumulates into one cell in a loop's body can depend on the length" {
     body.accumulate(:multiply, v(0), :strided(out_at, zero), strip.mask)
   })
 
-  survey = Survey.run(job_of(code.finish(), [2, 3], [], [1]), [1, 2])
+  survey = Survey.run(accumulating(code.finish(), [2, 3], [], [1]), [1, 2])
   expect survey.verdict() == :length_dependent
   expect report(survey).lines()[4..]
     == ["  1 against 2 lanes: out[0] is 27 against 36 (1 cell differs)"]
@@ -193,8 +196,10 @@ test "every operation leaves a scalar loop's bits, at every length" (seed: u32) 
     values = List.filled_by(rng.below(40), _ => generator.any_word(edit rng))
     to = values.map(_ => rng.below(out.size))
 
-    expected = Survey.run(job_of(scalar_loop(op), values, to, out), [1]).runs[0]
-    for run in Survey.run(job_of(strip_loop(op), values, to, out), [1, 2, 3, 8, 13, 64]).runs {
+    expected = Survey.run(accumulating(scalar_loop(op), values, to, out), [1]).runs[0]
+    for run in Survey.run(accumulating(strip_loop(op), values, to, out), [
+      1, 2, 3, 8, 13, 64,
+    ]).runs {
       if expected.ending is :trapped(trap) {
         expect run.ending is :trapped(found) and found.fault == trap.fault
       } else {

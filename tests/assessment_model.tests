@@ -13,7 +13,8 @@ import ./helpers/scripted_jobs { Script, float_array, scripted_then }
 const traps_at = 5
 const spins_at = 6
 
-fn any_word(edit rng: Rng, is_odd: Bool) -> Int {
+// A small float, whose differences are near the limits below, or else one of the oddest.
+fn any_cell_value(edit rng: Rng, is_odd: Bool) -> Int {
   if not is_odd {
     return word_from_float(F64(rng.below(9) - 3) / pick(edit rng, [2.0, 10.0]))
   }
@@ -25,11 +26,11 @@ fn any_word(edit rng: Rng, is_odd: Bool) -> Int {
 fn any_script(edit rng: Rng, subject: Subject) -> Script {
   is_odd = rng.below(3) == 0
   size = if subject is :scalar(_) { 1 } else { rng.below(5) }
-  usual = List.filled_by(size, _ => any_word(edit rng, is_odd))
+  usual = List.filled_by(size, _ => any_cell_value(edit rng, is_odd))
   words = List.filled_by(spins_at, at => {
     (
       Lanes(at + 1),
-      usual.map(bits => if rng.below(3) == 0 { any_word(edit rng, is_odd) } else { bits }),
+      usual.map(bits => if rng.below(3) == 0 { any_cell_value(edit rng, is_odd) } else { bits }),
     )
   })
 

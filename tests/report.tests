@@ -1,5 +1,5 @@
 import anywidth { Survey, m, report, v, x }
-import ./helpers/array_jobs { job_of, marking, numbering, unmasked_fill }
+import ./helpers/array_jobs { job_with_out, marking, numbering, unmasked_fill }
 
 test "a report shows each run's usage and ending, and then what differs" {
   expect report(Survey.run(unmasked_fill(1.5), [2, 4, 16])) == """
@@ -28,7 +28,7 @@ test "floats that differ never print alike" {
 }
 
 test "a scalar program has no lane usage to show" {
-  job = job_of(0, (edit code) => code.load_scalar(x(4), x(9), 5))
+  job = job_with_out(0, (edit code) => code.load_scalar(x(4), x(9), 5))
   expect report(Survey.run(job, [1, 2])) == """
     lanes  steps  lanes used  ending
         1      0           -  trapped at instruction 0: address 5 is unmapped
@@ -47,7 +47,7 @@ test "a report says when the runs agree" {
 }
 
 test "a report rounds lane usage to one decimal" {
-  job = job_of(9_999, (edit code) => {
+  job = job_with_out(9_999, (edit code) => {
     code.mask_first(m(0), x(1))
     code.broadcast(v(0), x(1), m(0))
   })
@@ -67,13 +67,13 @@ test "a report shows each differing cell as it is in the two runs that it names"
 }
 
 test "a report names each kind of fault" {
-  dividing = job_of(0, (edit code) => code.scalar(:remainder, x(4), x(4), x(4)))
-  converting = job_of(0, (edit code) => {
+  dividing = job_with_out(0, (edit code) => code.scalar(:remainder, x(4), x(4), x(4)))
+  converting = job_with_out(0, (edit code) => {
     code.set_float(x(4), 1e19)
     code.scalar_unary(:int_from_float, x(4), x(4))
   })
 
-  var storing = job_of(0, (edit code) => code.store_scalar(x(4), x(5), 1))
+  var storing = job_with_out(0, (edit code) => code.store_scalar(x(4), x(5), 1))
   storing.arguments.push((x(5), storing.memory.add_ints("locked", [0, 0], :read_only)))
 
   expect report(Survey.run(dividing, [1])).contains("instruction 0: division by zero\n")
@@ -82,7 +82,7 @@ test "a report names each kind of fault" {
 }
 
 test "an array's name can't add lines to a report, or send codes to a terminal" {
-  var job = job_of(9, (edit code) => {
+  var job = job_with_out(9, (edit code) => {
     code.fit(x(4), x(1))
     code.store_scalar(x(4), x(5))
   })
@@ -93,7 +93,7 @@ test "an array's name can't add lines to a report, or send codes to a terminal" 
 }
 
 test "both lengths in a difference have commas, and values, indexes and the table's lengths don't" {
-  var fitting = job_of(100_000, (edit code) => code.fit(x(2), x(1)))
+  var fitting = job_with_out(100_000, (edit code) => code.fit(x(2), x(1)))
   fitting.result_scalars = [(x(2), :ints)]
   expect report(Survey.run(fitting, [1000, 2000])) == """
     lanes  steps  lanes used  ending

@@ -1,5 +1,5 @@
 import anywidth { Difference, Job, Lanes, Place, Survey, m, x }
-import ./helpers/array_jobs { count, job_of, marking, numbering, out, unmasked_fill }
+import ./helpers/array_jobs { count, job_with_out, marking, numbering, out, unmasked_fill }
 
 test "a portable program agrees, though its registers and step counts differ" {
   survey = Survey.run(numbering(10), [1, 3, 4, 64])
@@ -21,7 +21,7 @@ test "a program that could differ isn't flagged unless it does" {
 }
 
 test "a NaN agrees with a NaN, and a negative zero differs from a zero" {
-  nan = job_of(0, (edit code) => {
+  nan = job_with_out(0, (edit code) => {
     code.scalar(:divide_float, x(4), count, count)
     code.store_scalar(x(4), out)
   })
@@ -70,7 +70,7 @@ test "differences are listed exactly when a program is flagged" {
 
 // Stores the machine's length in the first three cells, having found it out in three ways.
 fn measuring() -> Job {
-  job_of(Int.max_value(), (edit code) => {
+  job_with_out(Int.max_value(), (edit code) => {
     code.fit(x(4), count)
     code.mask_all(m(0))
     code.count_active(x(5), m(0))
@@ -90,7 +90,7 @@ test "each run's program sees the length that was asked for, in the order that i
 }
 
 test "a run doesn't see what an earlier one stored" {
-  counting = job_of(0, (edit code) => {
+  counting = job_with_out(0, (edit code) => {
     code.load_scalar(x(4), out)
     code.scalar_constant(:add, x(4), x(4), 1)
     code.store_scalar(x(4), out)
@@ -105,7 +105,7 @@ test "each run has exactly max_steps to spend" {
 }
 
 test "two traps differ if their instructions, their kinds or their addresses do" {
-  by_instruction = job_of(0, (edit code) => {
+  by_instruction = job_with_out(0, (edit code) => {
     code.set(x(4), 2)
     code.fit(x(4), x(4))
     code.scalar_constant(:subtract, x(4), x(4), 1)
@@ -113,12 +113,12 @@ test "two traps differ if their instructions, their kinds or their addresses do"
     code.scalar_constant(:divide, x(5), x(4), 0)
   })
 
-  by_address = job_of(2, (edit code) => {
+  by_address = job_with_out(2, (edit code) => {
     code.fit(x(4), count)
     code.load_scalar(x(5), x(4))
   })
 
-  var by_kind = job_of(2, (edit code) => {
+  var by_kind = job_with_out(2, (edit code) => {
     code.fit(x(4), count)
     code.scalar(:add, x(4), x(4), x(5))
     code.store_scalar(x(4), x(4))

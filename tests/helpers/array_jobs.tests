@@ -7,7 +7,7 @@ pub const count = x(1)
 const strip = Strip { index: x(2), size: x(3), mask: m(0) }
 
 // Makes a job with ten floats at `out`, and a number of elements in `count`.
-pub fn job_of(elements: Int, add_code: fn(edit Builder)) -> Job {
+pub fn job_with_out(elements: Int, add_code: fn(edit Builder)) -> Job {
   var code = Builder.new(), memory = Memory.new()
   add_code(edit code)
   _ = memory.add_ints("untouched", [1, 2, 3])
@@ -17,7 +17,7 @@ pub fn job_of(elements: Int, add_code: fn(edit Builder)) -> Job {
 
 // Numbers the cells. That's portable if `start` is the strip's index, but not if it's always 0.
 pub fn numbering(elements: Int, start: Scalar = strip.index) -> Job {
-  job_of(elements, (edit code) => code.for_each_strip(strip, count, (edit body) => {
+  job_with_out(elements, (edit code) => code.for_each_strip(strip, count, (edit body) => {
     body.sequence(v(0), start, strip.mask)
     body.vector_unary(:float_from_int, v(0), v(0), strip.mask)
     body.store(v(0), strip.of(out), strip.mask)
@@ -26,7 +26,7 @@ pub fn numbering(elements: Int, start: Scalar = strip.index) -> Job {
 
 // Fills one whole vector, however long that is.
 pub fn unmasked_fill(value: F64) -> Job {
-  job_of(0, (edit code) => {
+  job_with_out(0, (edit code) => {
     code.mask_all(m(0))
     code.set_float(x(4), value)
     code.broadcast(v(0), x(4), m(0))

@@ -2,7 +2,6 @@
 // reports.
 
 import anywidth { Builder, Job, Memory, Strip, m, v, x }
-import ./array_jobs { job_of }
 
 const strip = Strip { index: x(3), size: x(4), mask: m(0) }
 
@@ -27,14 +26,19 @@ pub fn summing(by_lanes: Bool) -> Job {
   Job { program: code.finish(), memory, arguments: [(x(0), flux), (x(1), 4)] }
 }
 
-// Puts `fit` of x0 in x1, which it lists, and goes on with `add_code`.
+// Puts `fit` of x0 in x1, which it lists, and goes on with `add_code`. Its arrays never differ.
 pub fn fitting(wanted: Int, add_code: fn(edit Builder)) -> Job {
-  job = job_of(0, (edit code) => {
-    code.fit(x(1), x(0))
-    add_code(edit code)
-  })
-
-  Job { ..job, arguments: [(x(0), wanted)], result_scalars: [(x(1), :ints)] }
+  var code = Builder.new(), memory = Memory.new()
+  code.fit(x(1), x(0))
+  add_code(edit code)
+  _ = memory.add_ints("untouched", [1, 2, 3])
+  _ = memory.add_floats("zeros", [0.0; 10])
+  Job {
+    program: code.finish(),
+    memory,
+    arguments: [(x(0), wanted)],
+    result_scalars: [(x(1), :ints)],
+  }
 }
 
 // At one lane, this takes more than 200 steps.
