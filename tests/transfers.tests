@@ -1,5 +1,7 @@
 import anywidth { Builder, Ending, Job, Machine, Memory, Trap, m, v, x }
+import ./helpers/running { run }
 
+const lanes = 4
 const cells = x(0)
 const locked = x(1)
 const zero = x(9)
@@ -21,16 +23,14 @@ fn with_lanes(indexes: [Int; 4], mask: Str) -> Builder {
   code
 }
 
-fn run(code: Builder) -> (Ending, Machine) {
+fn with_arrays(code: Builder) -> Job {
   var memory = Memory.new()
   arguments: List<(anywidth.Scalar, Int)> = [
     (cells, memory.add_ints("cells", [10, 11, 12])),
     (locked, memory.add_ints("locked", [20, 21, 22, 23], :read_only)),
   ]
 
-  var machine = Machine.new(Job { program: code.finish(), memory, arguments }, 4)
-  ending = machine.run()
-  (ending, machine)
+  Job { program: code.finish(), memory, arguments }
 }
 
 // If a run trapped on an unmapped address, returns that as an index into `cells`.
@@ -43,7 +43,7 @@ test "a masked-off lane can hang over the end of an array" {
   var code = with_lanes([0; 4], "###.")
   code.load(v(1), :consecutive(cells, zero), m(0))
   code.store(v(0), :consecutive(cells, zero), m(0))
-  (ending, machine) = run(code)
+  (ending, machine) = run(with_arrays(code), lanes)
   expect ending == :halted and machine.vector(v(1)) == [10, 11, 12, -1]
   expect machine.memory().ints("cells") == [0, 0, 0]
 }
@@ -56,7 +56,7 @@ test "an active lane past the end traps, and nothing is loaded or stored" {
     code.store(v(1), :consecutive(cells, zero), m(0))
   }
 
-  (ending, machine) = run(code)
+  (ending, machine) = run(with_arrays(code), lanes)
   expect unmapped_index(ending, machine) == 3
   expect machine.vector(v(1)) == [-1; 4] and machine.memory().ints("cells") == [10, 11, 12]
 }
@@ -64,7 +64,7 @@ test "an active lane past the end traps, and nothing is loaded or stored" {
 test "a gather ignores the wild index in a masked-off lane" {
   var code = with_lanes([2, Int.min_value(), 0, 2], "#.##")
   code.load(v(1), :indexed(cells, v(0)), m(0))
-  (ending, machine) = run(code)
+  (ending, machine) = run(with_arrays(code), lanes)
   expect ending == :halted and machine.vector(v(1)) == [12, -1, 10, 12]
 }
 
@@ -73,21 +73,21 @@ test "a stride can go backward" {
   code.scalar_constant(:add, x(2), cells, 2)
   code.set(x(3), -2)
   code.load(v(1), :strided(x(2), x(3)), m(0))
-  expect run(code).1.vector(v(1)) == [12, 10, -1, -1]
+  expect run(with_arrays(code), lanes).1.vector(v(1)) == [12, 10, -1, -1]
 }
 
 test "when a scatter's lanes collide, the last active one wins" {
   var code = with_lanes([1, 99, 1, 1], "#.#.")
   code.sequence(v(1), zero, m(0))
   code.store(v(1), :indexed(cells, v(0)), m(0))
-  expect run(code).1.memory().ints("cells") == [10, 2, 12]
+  expect run(with_arrays(code), lanes).1.memory().ints("cells") == [10, 2, 12]
 }
 
 test "a store to a read-only array traps, unless every lane is masked off" {
   mask = each("####", ".#..", "....")
   var code = with_lanes([0; 4], mask)
   code.store(v(1), :consecutive(locked, zero), m(0))
-  (ending, machine) = run(code)
+  (ending, machine) = run(with_arrays(code), lanes)
   expect machine.memory().ints("locked") == [20, 21, 22, 23]
   if mask.find('#') is some(lane) {
     expect ending is :trapped(trap) and trap.fault == :read_only(machine.scalar(locked) + lane)
@@ -101,7 +101,7 @@ fn tentative(indexes: [Int; 4], mask: Str) -> Text {
   var code = with_lanes(indexes, mask)
   code.set(x(2), 77)
   code.load_tentative(v(1), x(2), :indexed(cells, v(0)), m(0))
-  (ending, machine) = run(code)
+  (ending, machine) = run(with_arrays(code), lanes)
   left = machine.mask(m(0)).map(active => if active { "#" } else { "." }).join("")
   state = "{machine.scalar(x(2))} {left} {machine.vector(v(1))}"
   if unmapped_index(ending, machine) is some(index) { "trap on {index}: {state}" } else { state }
@@ -123,7 +123,7 @@ test "a tentative load of consecutive cells stops at the end of the array" {
   var code = with_lanes([0; 4], "####")
   code.set(x(2), start)
   code.load_tentative(v(1), x(2), :consecutive(cells, x(2)), m(0))
-  (ending, machine) = run(code)
+  (ending, machine) = run(with_arrays(code), lanes)
   expect ending == :halted and machine.scalar(x(2)) == 3 - start
   expect machine.vector(v(1)) == [10, 11, 12, -1, -1, -1][start..start + 4]
 }
@@ -133,7 +133,7 @@ test "a tentative load of consecutive cells stops at the end of the array" {
 fn dividing(base: anywidth.Scalar, indexes: [Int; 4], mask: Str) -> Text {
   var code = with_lanes(indexes, mask)
   code.accumulate(:divide, v(0), :indexed(base, v(0)), m(0))
-  (ending, machine) = run(code)
+  (ending, machine) = run(with_arrays(code), lanes)
   expect machine.vector(v(0)) == indexes and machine.memory().ints("locked") == [20, 21, 22, 23]
 
   left = machine.memory().ints("cells") else panic("there's such an array")

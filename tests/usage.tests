@@ -1,15 +1,13 @@
-import anywidth { Builder, Job, Machine, Memory, Strip, Tally, m, v, x }
+import anywidth { Builder, Job, Memory, Strip, Tally, m, v, x }
+import ./helpers/running { run }
 
 const strip = Strip { index: x(2), size: x(3), mask: m(0) }
 
-// Runs a program with an array of ten ones at x0, and `count` in x1.
-fn run(code: Builder, count: Int, lanes: Int) -> Machine {
+// Gives a program an array of ten ones at x0, and `count` in x1.
+fn with_ones(code: Builder, count: Int) -> Job {
   var memory = Memory.new()
   cells = memory.add_ints("cells", [1; 10])
-  job = Job { program: code.finish(), memory, arguments: [(x(0), cells), (x(1), count)] }
-  var machine = Machine.new(job, lanes)
-  _ = machine.run()
-  machine
+  Job { program: code.finish(), memory, arguments: [(x(0), cells), (x(1), count)] }
 }
 
 fn doubling() -> Builder {
@@ -25,7 +23,7 @@ fn doubling() -> Builder {
 
 test "strips cover each element once, at any length" {
   (count, lanes) = (each(-1, 0, 1, 7, 8, 10), each(1, 3, 4, 8, 100))
-  machine = run(doubling(), count, lanes)
+  (_, machine) = run(with_ones(doubling(), count), lanes)
   expect machine.memory().ints("cells") == List.filled_by(10, at => if at < count { 2 } else { 1 })
 
   elements = max(count, 0)
@@ -34,9 +32,9 @@ test "strips cover each element once, at any length" {
 }
 
 test "leftover lanes count as unused" {
-  expect run(doubling(), 10, 5).usage.share_used() == 1.0
-  expect run(doubling(), 10, 8).usage.share_used() == 0.625
-  expect run(doubling(), 0, 8).usage.share_used() is none
+  expect run(with_ones(doubling(), 10), 5).1.usage.share_used() == 1.0
+  expect run(with_ones(doubling(), 10), 8).1.usage.share_used() == 0.625
+  expect run(with_ones(doubling(), 0), 8).1.usage.share_used() is none
 }
 
 test "a tentative load uses the lanes that it loaded, and a trap uses none" {
@@ -46,7 +44,7 @@ test "a tentative load uses the lanes that it loaded, and a trap uses none" {
   code.mask_all(m(0))
   code.load(v(0), strip.of(x(0)), m(0))
 
-  usage = run(code, 0, 16).usage
+  usage = run(with_ones(code, 0), 16).1.usage
   expect usage.steps == 3
   expect usage.by_instruction == [Tally {}, Tally { issued: 1, used_lanes: 10 }, Tally {}, Tally {}]
 }
