@@ -1,30 +1,7 @@
-import anywidth { BadBinary, Builder, Instruction, Program, decode, encode, m, v, x }
-import codec
+import anywidth { BadBinary, Instruction, Program, decode, encode }
 import random
 import ./helpers/generator
-
-fn sample() -> Program {
-  var code = Builder.new()
-  top = code.label()
-  code.set(x(1), -2)
-  code.place(top)
-  code.load_tentative(v(31), x(2), :indexed(x(3), v(4)), m(5))
-  code.vector(:max_float, v(1), v(2), v(3), m(5))
-  code.branch(:at_least_float, x(1), x(2), top)
-  code.finish()
-}
-
-test "the format stays as it is, so that saved binaries keep working" {
-  expected = [
-    "414e595731 0400000000000000",
-    "00 01 feffffffffffffff",
-    "0c 08 1f 02 020304 05",
-    "0c 02 11 01 02 03 05",
-    "06 0b 01 02 0100000000000000",
-  ]
-
-  expect codec.hex(encode(sample())) == expected.join("").replace(" ", "")
-}
+import ./helpers/sample_program { sample }
 
 test "a random program reads back the same" (seed: u32) {
   var rng = random.new(seed)

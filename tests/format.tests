@@ -6,6 +6,19 @@ import anywidth {
   BinaryOp, Condition, Instruction, MaskOp, Program, UnaryOp, decode, encode, m, v, x,
 }
 import codec
+import ./helpers/sample_program { sample }
+
+test "the format stays as it is, so that saved binaries keep working" {
+  expected = [
+    "414e595731 0400000000000000",
+    "00 01 feffffffffffffff",
+    "0c 08 1f 02 020304 05",
+    "0c 02 11 01 02 03 05",
+    "06 0b 01 02 0100000000000000",
+  ]
+
+  expect codec.hex(encode(sample())) == expected.join("").replace(" ", "")
+}
 
 // Expects a program of one instruction to be saved as these bytes, and to be read from them.
 fn expect_saved_as(instruction: Instruction, hex: Str) {
