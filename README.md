@@ -1,53 +1,97 @@
 # anywidth
-A Stet package that emulates an invented vector processor, whose programs never know its register
-length. You build a program by calls, and the package runs that one binary at several lengths. It
-reports how busy the lanes were, and any results that depend on the length. It can then assess
-whether those are close enough, and show where they're worst.
+This Stet package helps you find out whether a grid routine will survive a change of computer. It
+emulates an invented vector processor whose programs never know its register length. You build a
+routine once, and the package runs it at several lengths, finds the results that depend on the length,
+and says whether those are close enough.
 
-Add it to a program with `stet add PATH/TO/anywidth climate/anywidth`.
+These words are used throughout:
+- A **vector** is a register that holds many numbers, and a **lane** is the place for one of them. A
+  machine's **length** is how many lanes its vectors have. A **scalar** is a register with one number.
+- A **mask** says which lanes an instruction works on. Those are *active*, and the rest are *masked
+  off*.
+- A **strip** is the part of an array that a loop handles in one pass, which is as many of its cells as
+  fit in a vector. The last strip may be short, so the leftover lanes are masked off.
+- A **job** is a program together with its input, which is its arrays and its starting scalars.
+- A **survey** runs one job once at each of several lengths, and compares the runs bit for bit. A run
+  *halts* at the program's end, *traps* at a fault such as a bad address, or runs out of steps.
+- An **assessment** judges a survey by the *tolerances* that you give, which say how far each result
+  may differ.
+
+## Build a routine, survey it and assess it
+Add the package to your program with `stet add PATH/TO/anywidth climate/anywidth`. This program
+converts temperatures from Celsius to kelvin, and adds them up with a partial sum in each lane.
 
 ```stet
-import climate/anywidth { Builder, Job, Memory, Strip, Survey, m, v, x }
+import climate/anywidth { Assessment, Builder, Job, Memory, Strip, Survey, Tolerance, m, v, x }
 
 fn main() {
-  (cells, count, offset) = (x(0), x(1), x(2))
-  strip = Strip { index: x(3), size: x(4), mask: m(0) }
+  (cells, count, offset, total) = (x(0), x(1), x(2), x(3))
+  (values, offsets, sums) = (v(0), v(1), v(2))
+  strip = Strip { index: x(4), size: x(5), mask: m(0) }
 
-  // Converts Celsius to kelvin. Each pass asks how many cells fit, and masks off the other lanes.
+  // Build the routine. Each pass asks how many cells fit, and masks off the other lanes.
   var code = Builder.new()
   code.set_float(offset, 273.15)
   code.for_each_strip(strip, count, (edit body) => {
-    body.load(v(0), strip.of(cells), strip.mask)
-    body.broadcast(v(1), offset, strip.mask)
-    body.vector(:add_float, v(0), v(0), v(1), strip.mask)
-    body.store(v(0), strip.of(cells), strip.mask)
+    body.load(values, strip.of(cells), strip.mask)
+    body.broadcast(offsets, offset, strip.mask)
+    body.vector(:add_float, values, values, offsets, strip.mask)
+    body.store(values, strip.of(cells), strip.mask)
+    body.vector(:add_float, sums, sums, values, strip.mask)
   })
 
-  var memory = Memory.new()
-  address = memory.add_floats("temperature", [0.0, 1.0, 12.5, 20.0, 31.0])
-  job = Job { program: code.finish(), memory, arguments: [(cells, address), (count, 5)] }
+  code.mask_all(m(1))
+  code.reduce(:add_float, total, sums, m(1))
 
+  // Give it its input, and say that `total` is one of its results.
+  var memory = Memory.new()
+  address = memory.add_floats("temperature", [2.0, 4.6, 5.8, 9.6, 21.1])
+  job = Job {
+    program: code.finish(),
+    memory,
+    arguments: [(cells, address), (count, 5)],
+    result_scalars: [(total, :floats)],
+  }
+
+  // Survey it, and read the first run's results.
   survey = Survey.run(job, [1, 3, 8], max_steps: 1_000_000)
   Console.print(anywidth.report(survey))
-  if survey.verdict() is :agrees and survey.runs[0].memory.floats("temperature") is some(kelvin) {
-    Console.print("{kelvin}")
+  run = survey.runs[0]
+  if run.memory.floats("temperature") is some(kelvin) and run.scalars.get(total) is some(bits) {
+    Console.print("\n{kelvin} add up to {anywidth.float_from_word(bits)}\n")
   }
+
+  // Assess it. The total may differ by rounding, and the temperatures have to match exactly.
+  assessment = Assessment.of(survey, [Tolerance.limit(:scalar(total), relative: 1e-12)])
+  Console.print(anywidth.report_assessment(assessment))
 }
 ```
 ```text
 lanes  steps  lanes used  ending
-    1     49      100.0%  halted
-    3     22       83.3%  halted
-    8     13       62.5%  halted
-The results are the same at each of these lengths.
-[273.15, 274.15, 285.65, 293.15, 304.15]
+    1     56      100.0%  halted
+    3     26       84.8%  halted
+    8     16       68.8%  halted
+The results DEPEND ON THE LENGTH.
+  1 against 3 lanes: x3 is 1408.85 against 1408.8500000000001
+
+[275.15, 277.75, 278.95, 282.75, 294.25] add up to 1408.85
+
+lanes  steps  lanes used  ending
+    1     56      100.0%  halted
+    3     26       84.8%  halted
+    8     16       68.8%  halted
+The results are within tolerance at each of these lengths.
+  within: x3 is 1408.85 at 1 lane and 1408.8500000000001 at 3 lanes, 2.2737367544323206e-13 apart
 ```
 
-demo/routines.stet has a stencil, a gather, a tentative scan and a sum that does depend on the
-length. To see their reports, run `stet build demo/main.stet -o tmp/demo && tmp/demo`.
+The partial sums round differently at 3 lanes, so the survey flags the total. The assessment passes,
+because that difference is within the total's tolerance.
+
+demo/routines.stet has a stencil, a gather, a tentative scan and another such sum. To see their
+reports, run `stet build demo/main.stet -o tmp/demo && tmp/demo`.
 
 ## The processor
-It has 32 scalar registers `x(n)`, 32 vectors `v(n)` and 32 masks `m(n)`. A machine can have any
+The processor has 32 scalars `x(n)`, 32 vectors `v(n)` and 32 masks `m(n)`. A machine can have any
 number of lanes, from 1 up. A scalar, a lane and a memory cell each hold a 64-bit word, which an
 operation reads as an integer or, if its name ends in `_float`, as a double.
 
@@ -84,27 +128,31 @@ does, and then what `store` takes. Its active lanes take turns from the lowest, 
 cell with "cell op lane's value". So a cell gets a scalar loop's bits at every length, even for floats.
 
 ```stet
-(fine, targets, coarse, count) = (x(0), x(1), x(2), x(3))
-strip = Strip { index: x(4), size: x(5), mask: m(0) }
+import climate/anywidth { Builder, Job, Memory, Strip, Survey, m, v, x }
 
-// coarse[targets[n]] += fine[n]
-var code = Builder.new()
-code.for_each_strip(strip, count, (edit body) => {
-  body.load(v(0), strip.of(fine), strip.mask)
-  body.load(v(1), strip.of(targets), strip.mask)
-  body.accumulate(:add_float, v(0), :indexed(coarse, v(1)), strip.mask)
-})
+fn main() {
+  (fine, targets, coarse, count) = (x(0), x(1), x(2), x(3))
+  strip = Strip { index: x(4), size: x(5), mask: m(0) }
 
-var job = Job { program: code.finish(), memory: Memory.new() }
-job.arguments = [
-  (fine, job.memory.add_floats("fine", List.filled(1000, 1.0))),
-  (targets, job.memory.add_ints("targets", List.filled_by(1000, cell => cell / 4))),
-  (coarse, job.memory.add_floats("coarse", List.filled(250, 0.0))),
-  (count, 1000),
-]
+  // coarse[targets[n]] += fine[n]
+  var code = Builder.new()
+  code.for_each_strip(strip, count, (edit body) => {
+    body.load(v(0), strip.of(fine), strip.mask)
+    body.load(v(1), strip.of(targets), strip.mask)
+    body.accumulate(:add_float, v(0), :indexed(coarse, v(1)), strip.mask)
+  })
 
-for run in Survey.run(job, [1, 4], max_steps: 1_000_000).runs {
-  if run.memory.floats("coarse") is some(masses) { Console.print("{run.lanes}: {masses.sum()}") }
+  var job = Job { program: code.finish(), memory: Memory.new() }
+  job.arguments = [
+    (fine, job.memory.add_floats("fine", List.filled(1000, 1.0), :read_only)),
+    (targets, job.memory.add_ints("targets", List.filled_by(1000, cell => cell / 4), :read_only)),
+    (coarse, job.memory.add_floats("coarse", List.filled(250, 0.0))),
+    (count, 1000),
+  ]
+
+  for run in Survey.run(job, [1, 4], max_steps: 1_000_000).runs {
+    if run.memory.floats("coarse") is some(masses) { Console.print("{run.lanes}: {masses.sum()}") }
+  }
 }
 ```
 ```text
@@ -115,7 +163,11 @@ for run in Survey.run(job, [1, 4], max_steps: 1_000_000).runs {
 A loop can still depend on the length if its body has another instruction that reads or writes the
 cells that it accumulates into, since each instruction finishes a whole strip before the next begins.
 
-## Verdicts
+## Surveys
+A run's results are how it ended and, if it halted, its arrays and the scalars that the job lists in
+`result_scalars`. **No other register is compared,** so an answer that's neither listed nor stored isn't
+checked. Results are compared by their bits, so a NaN agrees with the same NaN, and -0 differs from 0.
+
 | `survey.verdict()` | Meaning |
 |-|-|
 | `:agrees` | Every run halted, with the same bits in every cell and listed scalar |
@@ -123,65 +175,36 @@ cells that it accumulates into, since each instruction finishes a whole strip be
 | `:always_traps` | Every run had the same fault at the same instruction |
 | `:inconclusive` | None differ, but a run reached `max_steps`, or there weren't two different lengths |
 
-A verdict is only about the input and the lengths that you tried. Give a `max_steps`, since a program
-may never end at some length. Each of `survey.runs` keeps its memory, and its lane usage for every
-instruction. A run has its own copy of each writable array, but all of them share the job's read-only
-ones, so **add a large input grid as `:read_only`.**
+A verdict is only about the input and the lengths that you tried. **Give a `max_steps`,** since there's
+no limit by default, and a program that loops forever at one length would hang the survey.
 
-### Results in scalars
-If a program leaves an answer in a scalar, as a reduction does, list it in the job's `result_scalars`.
-**No other register is compared,** so an answer that's neither listed nor stored isn't checked.
-
-```stet
-total = x(2)
-job = Job { program, memory, arguments, result_scalars: [(total, :floats)] }
-survey = Survey.run(job, [1, 2, 4], max_steps: 1_000_000)
-for run in survey.runs {
-  bits = run.scalars.get(total) else continue  // A run that didn't halt has none.
-  Console.print("{run.lanes}: {anywidth.float_from_word(bits)}")
-}
-```
-
-A survey compares scalars by their bits. `:ints` or `:floats` says how a report shows one, as in
-`1 against 2 lanes: x2 is 0.25 against 0.75`. That difference's `place` is `:scalar(x(2))`. It also
-says how an assessment measures the scalar, and whether it can have limits.
+Each of `survey.runs` keeps its memory, its lane usage for every instruction and, if it halted, its
+listed `scalars`. A run has its own copy of each writable array, but all of them share the job's
+read-only ones, so **add a large input grid as `:read_only`.**
 
 ## Assessments
-A verdict goes by bits, so it flags rounding and work arrays too. To ask whether a routine is close
-enough, assess its survey against a list of tolerances. That doesn't run the job again.
-
-```stet
-tolerances = [
-  Tolerance.ignore(:array("work")),
-  Tolerance.limit(:array("stats"), relative: 0.01),
-  Tolerance.limit(:scalar(x(2)), absolute: 0.125, relative: 0.5),
-]
-
-assessment = Assessment.of(survey, tolerances)
-Console.print(anywidth.report_assessment(assessment))
-```
-```text
-lanes  steps  lanes used  ending
-    1     29           -  halted
-    2     29           -  halted
-FAILED: a run trapped, or a result is outside its tolerance.
-  ignored: work[1] is 0 at 1 lane and 4 at 2 lanes, 4 apart (1 cell differs)
-  OUTSIDE: stats[1] is 1 at 1 lane and 2 at 2 lanes, 1 apart (3 cells differ, 2 outside)
-  within: x2 is 0.25 at 1 lane and 0.75 at 2 lanes, 0.5 apart
-```
+A verdict goes by bits, so it flags rounding and work arrays too. `Assessment.of(survey, tolerances)`
+says whether a routine is close enough, and doesn't run the job again. Each tolerance names one result,
+as `:array(name)` or `:scalar(register)`:
+- `Tolerance.ignore` lets the result differ by any amount.
+- `Tolerance.limit` gives a result of floats an `absolute` and a `relative` limit, which are both 0 by
+  default.
+- **A result with no tolerance has to match bit for bit.**
 
 The runs that halted are compared all together. A cell's spread is its highest value minus its lowest.
 A cell that differs is within its limits if its spread is finite, and at most `absolute` + `relative` ×
-the larger magnitude of those two values. Both limits are 0 by default, and **a result with no
-tolerance has to match bit for bit.**
+the larger magnitude of those two values.
 
-A cell has one allowance for all the runs. So **with a relative limit over 1, adding a length can turn
-a failure into a pass.** With `relative: 1.5`, -1 and 1 are outside, but -1, 1 and 10 are within.
+A cell has one allowance for all the runs, which grows with its largest value. So **adding a length can
+turn a failure into a pass.** That happens with a relative limit over 1: with `relative: 1.5`, -1 and 1
+are outside, but -1, 1 and 10 are within. Rounding can do it under 1 too, when a spread is at the very
+edge of its limit.
 
-A word's bits can't tell what it is, so an assessment trusts how a scalar is listed, and whether an
-array came from `add_ints` or `add_floats`. **An integer that's marked as a float passes almost any
-absolute limit,** since its bits read as a tiny float. Counts of 1,000 and 250 are then 3.705e-321
-apart, and pass `absolute: 1e-12`. Mark a count as an integer, and such a limit is refused.
+A word's bits can't tell what it is, so a report and an assessment trust how a result is marked. A
+scalar is listed as `:ints` or `:floats`, and an array comes from `add_ints` or `add_floats`. **An
+integer that's marked as a float passes almost any absolute limit,** since its bits read as a tiny
+float. Counts of 1,000 and 250 are then 3.705e-321 apart, and pass `absolute: 1e-12`. If you mark a
+count as an integer, such a limit is refused.
 
 | `assessment.outcome` | Meaning |
 |-|-|
@@ -199,8 +222,8 @@ apart, and pass `absolute: 1e-12`. Mark a count as an integer, and such a limit 
 | `worst` | The cell with the largest spread among those outside or, if none is, among those that differ. It has an `index`, a `format`, a `spread()`, and a `lowest` and a `highest` value, each with its `bits` and its run's `lanes` |
 
 `Assessment.of` fails with a `BadTolerance` if a tolerance names no result of the job, names one again,
-gives limits to integers, or has a negative, infinite or NaN limit. That has the first such `tolerance`,
-its position `at`, and the `reason`.
+gives limits to integers, or has a negative, infinite or NaN limit. The failure has the first such
+`tolerance`, its position `at`, and the first `reason` in that list that applies.
 
 ## Speed
 demo/bench.stet times the demo's routines on a grid of 1440 by 720 cells. On one Xeon core, the
@@ -310,8 +333,8 @@ These are only tested:
 
 ### A caller's release
 A caller's `stet release` proves again the package's claims that its program depends on, and needs no
-extra step. That's only tested: `stet test --scripts` releases three callers, each in a new project.
-One is the first example above, and another has claims that rely on each part of the package.
+extra step. That's only tested: `stet test --scripts` releases four callers, in new projects.
+Two are the examples above, and another has claims that rely on each part of the package.
 
 ### Checked at run time
 A caller's mistakes, which NOTES.md lists, are checked on every call, and each is tested to panic.

@@ -138,7 +138,7 @@ test "an array's name can't add lines to an assessment's report" {
   ])
 }
 
-test "README.md's assessment" {
+test "a report has a line for each finding, whether it's ignored, outside or within" {
   sums: List<(Lanes, List<F64>)> = [(1, [0.25]), (2, [0.75])]
   job = scripted([
     float_array("work", [(1, [3.0, 0.0]), (2, [3.0, 4.0])]),
