@@ -230,113 +230,73 @@ demo/bench.stet times the demo's routines on a grid of 1440 by 720 cells. On one
 stencil takes about 120 ms at 1 lane, 10 ms at 16 and 4 ms at 64. Assessing five runs of that grid
 takes about 40 ms if every cell differs.
 
-## What's proved, and what's only tested
+## What's proved
 It's proved that `decode` never panics, whatever its bytes, and that an instruction never does unless
 a 64-bit usage counter overflows. Both assume that memory doesn't run out. The other proofs are about
-calls that return.
+calls that return, and all of them take the first row of the next section's table for granted.
 
-All of the proofs take these for granted, and they're only tested:
-- The arithmetic itself, in src/word.stet: each operation and condition, and converting a float to and
-  from a word.
-- That `x`, `v`, `m` and the other small functions in anywidth.stet pass on what they're given.
-
-### An instruction
-These are proved for every length, mask and state of the machine:
-- **A masked-off lane never reads.** Change what masked-off lanes hold, and change or unmap any cell
-  that no active lane points to. A vector instruction still has the same results, trap and lane usage.
-  That's about what a program can see, and not about which bytes the emulator itself touches.
+**For every instruction,** length, mask and state of the machine:
+- **A masked-off lane never reads.** A vector instruction's results, trap and lane usage don't depend on
+  what such lanes hold, or on any cell that no active lane points to, even if it's unmapped. That's
+  about what a program can see, and not about which bytes the emulator itself touches.
 - **A masked-off lane never writes.** It keeps its value in every vector, and a vector instruction
   changes a cell only by storing or accumulating an active lane's value at that lane's address.
 - **A masked-off lane never faults.** A vector instruction other than a tentative load traps exactly
   when one of its active lanes faults, and the trap names the first.
-- **A tentative load traps exactly when its first active lane faults.** Otherwise it loads the active
-  lanes before the first fault and no others, and its count and its mask report just those.
+- **A tentative load traps exactly when its first active lane faults.** Otherwise it loads just the
+  active lanes before the first fault, and its count and its mask report those.
 - **An instruction that traps changes no register and no cell.**
-- **Accumulating gives each cell the bits that a scalar loop would,** for every operation. That's
-  proved for one `accumulate` that doesn't trap, and only tested for a whole strip loop of them.
-- **Lanes that accumulate into one cell each count exactly once,** from the lowest up. No register
-  changes.
+- **One `accumulate` that doesn't trap gives each cell the bits that a scalar loop would.** Lanes that
+  share a cell each count exactly once, from the lowest up, and no register changes.
 - Each active lane computes and compares as a scalar instruction would, a reduction goes in order, and
   a store's last active lane at an address wins.
 - `fit`, `mask_first` and `mask_all` use the machine's whole length, and masks are combined and
-  counted lane by lane.
-- An instruction with no mask traps exactly when it faults, and changes no register or cell but the
-  one that it names.
+  counted lane by lane. An instruction with no mask traps exactly when it faults, and changes no
+  register or cell but the one that it names.
 - An instruction adds to its usage the lanes that were active, or those that a tentative load loaded.
 - `run(1)` carries out the next instruction, passes on its fault and follows its branch.
-- A new memory has nothing mapped. Adding an array maps just its cells, with the access that you gave
-  it, and fails exactly when its name is taken. `ints` and `floats` return all of the named array.
 
-These are only tested, by examples and by comparing random programs with a plain model after every
-step, at ten lengths:
-- That a longer run does what its single steps do, and the totals and shares of lane usage.
-- That a Machine's `vector`, `mask` and `memory` show the state that the proofs are about.
-
-A strip loop of accumulates is tested against a program of scalar instructions, for every operation at
-six lengths. An accumulate's speed is tested on a million lanes or cells. That no instruction takes time
-for the lanes beyond its masks' last active one is tested on a million lanes too.
-
-### A survey
-These are proved for every job, list of lengths and `max_steps`:
-- **There's one run for each length that was asked for, in order,** with the ending, memory and usage
-  that a `Machine` of that length gives by itself. A machine starts with the job's program, memory and
-  arguments, keeps its length, and is out of steps only after exactly `max_steps`.
-- **A run that halted has just the scalars that its job lists,** each with the value that such a
-  machine halts with. Any other run has none.
+**For every survey** of any job, at any lengths and with any `max_steps`:
+- **There's one run for each length, in order,** with the ending, memory and usage that a `Machine` of
+  that length gives by itself. If it halted, it has just the listed scalars, with that machine's values,
+  and otherwise it has none. A machine starts with the job's program, memory and arguments, keeps its
+  length, and is out of steps only after exactly `max_steps`.
 - **The verdict is `:length_dependent` exactly when the job finishes differently at two of those
   lengths.** It's `:agrees` exactly when all the runs halted with the same memory and listed scalars,
   and `:always_traps` exactly when they all had the same trap, in each case at two lengths or more.
-- Each of `differences()` is real: its two runs differ in the ending, array or scalar that it names.
-  For an array, its first cell and its count are right.
-- No difference is left out. Endings are compared with the first run that halted or trapped, and arrays
-  and listed scalars with the first that halted.
+- Each of `differences()` is real, with an array's first cell and count right, and none is left out.
+  Endings are compared with the first run that halted or trapped, and arrays and listed scalars with
+  the first that halted.
 
-It's only tested that the differences come in order and once each, that the report is right, and that
-time keeps in step with the size of a job, up to 100,000 arrays or instructions. That read-only arrays
-aren't copied is tested too, on random jobs and on a grid of 100 MB at 64 lengths.
-
-### An assessment
-These are proved for every survey and list of tolerances:
-- **It passes only if every run halted, and every cell is close enough.** That means that the cell has
-  the same bits in all the runs, or is ignored, or has a lowest and a highest value that are within
-  its limits.
-- **A result is called outside only when two runs that halted are too far apart in it.** Each finding's
-  two values differ, and are what runs of those lengths halted with in that cell. Every result that
-  differs has a finding.
+**For every assessment** of any survey, with any tolerances:
+- **It passes only if every run halted, and every cell is close enough.** Such a cell has the same bits
+  in all the runs, or is ignored, or has a lowest and a highest value that are within its limits.
+- **A result is called outside only when two runs that halted are too far apart in it.** Every result
+  that differs has a finding, whose two values differ, and are what runs of those lengths halted with.
 - **With no tolerances, it passes exactly when the survey agrees.**
 - It fails exactly when a run trapped or a result is outside. Otherwise it passes exactly when every
   run halted, at two lengths or more.
 - A list is refused exactly when it has a bad tolerance, even if the survey has no runs. The failure
   gives the first bad one, and the first reason that applies to it.
 
-These are only tested, by examples and by comparing random jobs with a plain model:
-- The findings' order and counts, that each comes once, and whether it says ignored or within.
-- Which cell a finding shows as the worst, with its lowest and highest values, its spread, and the first
-  run to have each value.
-- That, even with rounding, no two of a cell's values are further apart than its lowest and highest.
+**For every memory and program:**
+- A new memory has nothing mapped. Adding an array maps just its cells, with the access that you gave
+  it, and fails exactly when its name is taken. `ints` and `floats` return all of the named array.
+- **A program's binary reads back as the same program.**
 
-These are only tested, by examples:
-- That `Tolerance.limit` and `Tolerance.ignore` make the tolerance that you asked for.
-- That `add_ints` marks its array as integers and `add_floats` as floats, which decides whether it can
-  have limits.
-- The report, and an assessment's speed on 100,000 arrays or cells and on 50,000 runs.
+## What's only tested
+The tests use examples, and compare random programs and assessments with slow, plain models.
 
-### Binaries and Builder
-It's proved that **every program's binary reads back as the same program.**
-
-These are only tested:
-- A binary that was saved earlier keeps its meaning. tests/format.tests has the bytes of every
-  instruction, operation and condition, written out by hand.
-- A damaged binary is refused, unless it's exactly another program's.
-- Each of Builder's calls adds the right instructions, and branches go to their labels.
-- A strip loop visits each element once, or else refuses its body. The test's bodies don't branch.
-
-### A caller's release
-A caller's `stet release` proves again the package's claims that its program depends on, and needs no
-extra step. That's only tested: `stet test --scripts` releases four callers, in new projects.
-Two are the examples above, and another has claims that rely on each part of the package.
-
-### Checked at run time
-A caller's mistakes, which NOTES.md lists, are checked on every call, and each is tested to panic.
-Using a label with another Builder isn't checked.
-Some of the emulator's own indexes and counters are checked at run time too.
+| Part | What's only tested |
+|-|-|
+| Arithmetic | Each operation and condition in src/word.stet is right, as is converting a float to and from a word. `x`, `v`, `m` and the other small functions in anywidth.stet pass on what they're given. |
+| Builder | Each call adds the right instructions, and branches go to their labels. A strip loop visits each element once, or else refuses its body, though the test's bodies don't branch. |
+| Machines | A longer run does what its single steps do, and a whole strip loop of accumulates matches a scalar loop. The totals and shares of lane usage are right. `vector`, `mask` and `memory` show the state that the proofs are about. |
+| Surveys | The differences come in order and once each, and the report is right. |
+| Tolerances | `limit` and `ignore` make the tolerance that you asked for. `add_ints` and `add_floats` mark their arrays as they should. |
+| Findings | Their order, their counts and the report are right, each comes once, and each rightly says ignored or within. So are the worst cell, its lowest and highest values, its spread and the first run to have each value. Even with rounding, no two values are further apart than those. |
+| Binaries | One that was saved earlier keeps its meaning, by the hand-written bytes in tests/format.tests. A damaged one is refused, unless it's exactly another program's. |
+| Time | It keeps in step with a job's size, up to 100,000 arrays, cells or instructions, 50,000 runs, and a million lanes or cells in an accumulate. On a million lanes, no instruction takes time for those beyond its masks' last active one. |
+| Memory use | Read-only arrays aren't copied, in random jobs and for a grid of 100 MB at 64 lengths. |
+| Mistakes | A caller's mistakes, which NOTES.md lists, are checked on every call, and panic. Using a label with another Builder isn't checked. Some of the emulator's own indexes and counters are checked at run time too. |
+| Releases | A caller's `stet release` proves again the claims that it depends on, with no extra step. `stet test --scripts` releases four callers, including both examples above and one whose claims rely on each part of the package. |
