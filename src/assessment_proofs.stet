@@ -24,6 +24,14 @@ proof fn uniform_by_pairs(survey: Survey, subject: Subject) {
       if a.ending is :halted and b.ending is :halted { match_in(a, b, subject) }
     }
   }
+
+  prove every run in survey.runs {
+    every index: Int {
+      if run.ending is :halted {
+        readings(survey.runs, subject, index).has(reading_in(run, subject, index))
+      }
+    }
+  }
 }
 
 proof fn absent_is_uniform(survey: Survey, subject: Subject) {

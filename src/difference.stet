@@ -79,6 +79,10 @@ fn Survey.scalar_differences(self) -> List<Difference> {
     }
 
     for register, value in run.scalars {
+      invariant every earlier in @runs[..at] {
+        every each: Scalar { is_scalar_same_or_listed(found, reference, earlier, each) }
+      }
+
       invariant every each: Scalar {
         _rest.has(each) or is_scalar_same_or_listed(found, reference, run, each)
       }
