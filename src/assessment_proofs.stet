@@ -38,7 +38,6 @@ proof fn absent_is_uniform(survey: Survey, subject: Subject) {
   claim if subject.format_in(survey) is none { is_uniform(survey, subject) }
 
   uniform_by_pairs(survey, subject)
-  prove every run in survey.runs { size_in(run, subject) == size_in(survey.runs[0], subject) }
 }
 
 proof fn runs_match(a: Run, b: Run) {

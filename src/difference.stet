@@ -74,6 +74,7 @@ fn Survey.scalar_differences(self) -> List<Difference> {
   reference = @runs.first_where(run => run.ending is :halted) else return []
   var found = List<Difference>()
   for at, run in @runs {
+    // The runs before this one have all their differences listed.
     invariant every earlier in @runs[..at] {
       every each: Scalar { is_scalar_same_or_listed(found, reference, earlier, each) }
     }
