@@ -19,6 +19,9 @@ pub Subject is Shown {
 
 // Says whether a result holds integers or floats, or returns none if the job has no such result.
 internal fn Subject.format_in(self, survey: Survey) -> Format? {
+  // An assessment's claims call this too. `Survey.run` claims that these are the job's formats.
+  claim if self is :array(name) { result == survey.array_formats.get(name) }
+
   match self {
     :array(name) => survey.array_formats.get(name)
     :scalar(register) => survey.formats.get(register)
